@@ -1,0 +1,8 @@
+// The server's sizes and quotas. The spec gives none, so these are meant to be generous for one
+// government office. README.md lists them.
+
+pub const max_name_size = 64
+pub const max_line_size = 256 << 10
+
+pub const max_computers = 20_000
+pub const max_needs_per_computer = 250

@@ -1,0 +1,35 @@
+// waves --listen HOST:PORT [--data DIR]
+//
+// Plans a desktop migration in weekly waves, over a line-based protocol that README.md describes.
+import cli
+import net
+import system
+import tasks
+import server/listener
+import server/saved_state
+import ./state { database }
+import ./talk
+
+data Options is cli.Cli {
+  listen: net.Address,  // where planners connect
+  data: cli.File?,      // the folder that holds the inventory and the waves (data by default)
+}
+
+fn main() {
+  system.private_file_modes()
+  Options { listen: address, data } = cli.read<Options>("waves")
+  folder: Path = data?.path() else "data"
+  with saved_state.Store = database.open_in(folder) { database.upkeep().run(() => serve(address)) }
+}
+
+fn serve(address: net.Address) {
+  has_listened = listener.serve(
+    address.host,
+    address.port,
+    talk.options,
+    port => Console.line("listening on {address.line_with_port(port)}"),
+    connection => talk.handle_connection(edit connection),
+    talk.send_goodbye,
+  )
+  if not has_listened { tasks.quit(1) }
+}

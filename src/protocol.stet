@@ -1,0 +1,37 @@
+// Parses a line into a request. README.md lists the commands.
+import ./inventory { Edit }
+import ./limits
+import ./names { Name, Need }
+import ./rejection { Rejection }
+
+pub type Request = record(Edit) | query(Query)
+
+pub type Query = computer(Name)
+
+pub fn parse(line: [u8]) -> Request {
+  text = line.utf8_lossy().lower_ascii()
+  words = text.words().list()
+  match words[..] {
+    ["computer", name, ..] => :record(:computer(parse_name(name), parse_needs(words[2..])))
+    ["show", "computer", name] => :query(:computer(parse_name(name)))
+    [command, ..] if usage(command) is some(form) => fail Rejection(:bad, "usage: {form}")
+    else => fail Rejection(:unknown, "command")
+  }
+}
+
+table usage(command: Str) -> Str? {
+  "computer" => "COMPUTER name [need...]"
+  "show"     => "SHOW COMPUTER name"
+  else       => none
+}
+
+fn parse_name(word: Str) -> Name {
+  Name.of(word)
+    else fail Rejection(:bad, "a name is 1 to {limits.max_name_size} of a-z 0-9 - _ . +")
+}
+
+fn parse_need(word: Str) -> Need {
+  Need.of(word) else fail Rejection(:bad, "a need is app:NAME or device:NAME")
+}
+
+fn parse_needs(words: [Str]) -> List<Need> { Set.of(words.map(word => parse_need(word))).keys() }

@@ -1,0 +1,18 @@
+// Why a request was refused. The client gets "ERR", the reason's name and the detail.
+
+pub type Reason =
+  | unknown  // There's no such command.
+  | bad      // The arguments are malformed or out of range.
+  | missing  // Something that the request names doesn't exist.
+  | limit    // The request would exceed a quota.
+
+pub data Rejection { reason: Reason, detail: Text }
+
+pub fn Rejection.new(reason: Reason, detail: Str) -> Rejection { Rejection { reason, detail } }
+
+pub fn Rejection.reply(self) -> Text { "ERR {@reason.name} {@detail}" }
+
+// Fails if `count` is over a quota. `what` is the plural noun that it counts.
+pub fn check_limit(count: Int, limit: Int, what: Str) {
+  if count > limit { fail Rejection(:limit, "at most {limit} {what}") }
+}
