@@ -2,6 +2,7 @@
 // government office. README.md lists them.
 
 pub const max_name_size = 64
+pub const max_login_size = 1 << 10
 pub const max_line_size = 256 << 10
 
 pub const max_computers = 20_000

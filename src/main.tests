@@ -1,10 +1,20 @@
 // These tests run the real main on a simulated network, disk and clock.
-import server/scenarios { power_loss, start, write_bytes }
+import server/scenarios { power_loss, start, wait, write_bytes }
 
 with scenarios
 
+const tokens_setting = "TOKENS=ann:Secret-token-of-ann,bo:Secret-token-of-bo"
+
+// Runs `scenario` with the connections "ann" and "bo" signed in.
 fn with_server(scenario: fn()) {
-  scenarios.run(main, settings: ["--listen", "127.0.0.1:8090"], scenario)
+  scenarios.run(main, settings: ["--listen", "127.0.0.1:8090", tokens_setting], () => {
+    for planner in ["ann", "bo"] { sign_in(planner, planner) }
+    scenario()
+  })
+}
+
+fn sign_in(connection: Str, planner: Str = "ann") {
+  expect send(connection, "LOGIN Secret-token-of-{planner}") == "OK {planner}"
 }
 
 // Sends a request on the named connection, which stays open, and returns the reply.
@@ -17,7 +27,8 @@ test "a recorded computer survives a power failure" {
     expect send("ann", "COMPUTER PC1 device:scanner app:Tax app:tax") == "OK"
     power_loss()
     start([])
-    expect send("bo", "show computer pc1") == "OK needs=app:tax,device:scanner"
+    sign_in("after")
+    expect send("after", "show computer pc1") == "OK needs=app:tax,device:scanner"
   })
 }
 
@@ -30,5 +41,25 @@ test "a mistake keeps the connection, but a line that isn't a command closes it"
     expect reply.bytes() == "ERR unknown command\n"
     expect reply.is_closed()
     expect send("bo", "SHOW COMPUTER pc1") == "ERR missing no computer pc1"
+  })
+}
+
+test "nothing runs without a good token" {
+  with_server(() => {
+    (first_line, refusal) = each(
+      ("COMPUTER pc1", "ERR denied begin with LOGIN token\n"),
+      ("LOGIN secret-token-of-ann", "ERR denied wrong token\n"),
+    )
+    reply = write_bytes("stranger", "{first_line}\nCOMPUTER pc1\n", 10s)
+    expect reply.bytes() == refusal
+    expect reply.is_closed()
+    expect send("ann", "SHOW COMPUTER pc1") == "ERR missing no computer pc1"
+  })
+}
+
+test "a session lasts through a lunch break" {
+  with_server(() => {
+    wait(90m)
+    expect send("ann", "COMPUTER pc1") == "OK"
   })
 }

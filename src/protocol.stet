@@ -8,6 +8,12 @@ pub type Request = record(Edit) | query(Query)
 
 pub type Query = computer(Name)
 
+// Returns the token, which keeps its case.
+pub fn parse_login(line: [u8]) -> Text? {
+  [command, token] = (try line.utf8()).words().list() else return none
+  if command.equals_no_case_ascii("login") { token } else { none }
+}
+
 pub fn parse(line: [u8]) -> Request {
   text = line.utf8_lossy().lower_ascii()
   words = text.words().list()

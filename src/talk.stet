@@ -1,6 +1,8 @@
 // Handles one connection. A write gets its reply only once it's on disk.
 import error
 import net
+import server/auth_throttle
+import server/config
 import server/listener
 import server/rules
 import ./inventory
@@ -10,13 +12,18 @@ import ./rejection { Rejection }
 import ./reports
 import ./state { database }
 
+// A session ends with its connection, so a planner who has signed in gets time to think.
+const session_idle_timeout = 2h
+
 pub const options: listener.Options = listener.Options {
   request_read_timeout: 30s,
   shutdown_timeout: 4s,
   files_per_connection: 0,
 }
 
-pub fn handle_connection(edit connection: listener.Connection) {
+pub fn handle_connection(edit connection: listener.Connection, tokens: config.Tokens) {
+  _planner = sign_in(edit connection, tokens) else return
+  connection.idle_timeout = session_idle_timeout
   loop {
     connection.mark_idle()  // A shutdown doesn't wait for a connection that is between requests.
     line = connection.read_line(limits.max_line_size)
@@ -36,6 +43,26 @@ pub fn handle_connection(edit connection: listener.Connection) {
 
     connection.send("{reply}\n")
   }
+}
+
+// Reads the first line, and returns the planner's name if it has a good token.
+fn sign_in(edit connection: listener.Connection, tokens: config.Tokens) -> Text? {
+  connection.mark_idle()
+  token = protocol.parse_login(connection.read_line(limits.max_login_size)) else {
+    connection.send("ERR denied begin with LOGIN token\n")
+    return none
+  }
+
+  match auth_throttle.verify_token_text(connection.socket, token, tokens) {
+    :valid(planner) => {
+      connection.send("OK {planner}\n")
+      return planner
+    }
+    :invalid => connection.send("ERR denied wrong token\n")
+    :try_later => connection.send("ERR busy try again later\n")
+  }
+
+  none
 }
 
 fn respond(request: Request) -> Text {
