@@ -7,3 +7,4 @@ pub const max_line_size = 256 << 10
 
 pub const max_computers = 20_000
 pub const max_needs_per_computer = 250
+pub const max_needs = 50_000

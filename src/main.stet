@@ -17,7 +17,7 @@ data Options is cli.Cli {
   data: cli.File?,      // the folder that holds the inventory and the waves (data by default)
 }
 
-fn main() {
+pub fn main() {
   system.private_file_modes()
   Options { listen: address, data } = cli.read<Options>("waves")
   tokens = config.tokens_from_env("TOKENS")

@@ -1,26 +1,8 @@
-// These tests run the real main on a simulated network, disk and clock.
+// Connections, sign-in and restarts.
 import server/scenarios { power_loss, start, wait, write_bytes }
+import ./helpers { send, sign_in, with_server }
 
 with scenarios
-
-const tokens_setting = "TOKENS=ann:Secret-token-of-ann,bo:Secret-token-of-bo"
-
-// Runs `scenario` with the connections "ann" and "bo" signed in.
-fn with_server(scenario: fn()) {
-  scenarios.run(main, settings: ["--listen", "127.0.0.1:8090", tokens_setting], () => {
-    for planner in ["ann", "bo"] { sign_in(planner, planner) }
-    scenario()
-  })
-}
-
-fn sign_in(connection: Str, planner: Str = "ann") {
-  expect send(connection, "LOGIN Secret-token-of-{planner}") == "OK {planner}"
-}
-
-// Sends a request on the named connection, which stays open, and returns the reply.
-fn send(connection: Str, request: Str) -> Text {
-  write_bytes(connection, "{request}\n", 10s).bytes().utf8_lossy().trim_end()
-}
 
 test "a recorded computer survives a power failure" {
   with_server(() => {
@@ -28,7 +10,8 @@ test "a recorded computer survives a power failure" {
     power_loss()
     start([])
     sign_in("after")
-    expect send("after", "show computer pc1") == "OK needs=app:tax,device:scanner"
+    expect send("after", "show computer pc1")
+      == "OK untested=app:tax,device:scanner incompatible= compatible="
   })
 }
 

@@ -3,6 +3,7 @@ import ./inventory { Edit }
 import ./limits
 import ./names { Name, Need }
 import ./rejection { Rejection }
+import ./state { Finding }
 
 pub type Request = record(Edit) | query(Query)
 
@@ -19,6 +20,7 @@ pub fn parse(line: [u8]) -> Request {
   words = text.words().list()
   match words[..] {
     ["computer", name, ..] => :record(:computer(parse_name(name), parse_needs(words[2..])))
+    ["finding", need, finding] => :record(:finding(parse_need(need), parse_finding(finding)))
     ["show", "computer", name] => :query(:computer(parse_name(name)))
     [command, ..] if usage(command) is some(form) => fail Rejection(:bad, "usage: {form}")
     else => fail Rejection(:unknown, "command")
@@ -28,6 +30,7 @@ pub fn parse(line: [u8]) -> Request {
 table usage(command: Str) -> Str? {
   "computer" => "COMPUTER name [need...]"
   "show"     => "SHOW COMPUTER name"
+  "finding"  => "FINDING need compatible|incompatible|untested"
   else       => none
 }
 
@@ -41,3 +44,8 @@ fn parse_need(word: Str) -> Need {
 }
 
 fn parse_needs(words: [Str]) -> List<Need> { Set.of(words.map(word => parse_need(word))).keys() }
+
+fn parse_finding(word: Str) -> Finding {
+  Finding.from_name(word)
+    else fail Rejection(:bad, "a finding is compatible, incompatible or untested")
+}

@@ -1,7 +1,7 @@
-// Words the replies to queries.
+// Words the replies to queries. A row is a line of KEY=VALUE words, and a value may be a list.
 import ./names { Name }
 import ./protocol { Query }
-import ./state { State }
+import ./state { Finding, State }
 
 pub fn answer(state: State, query: Query) -> Text {
   match query {
@@ -10,5 +10,12 @@ pub fn answer(state: State, query: Query) -> Text {
 }
 
 fn show_computer(state: State, name: Name) -> Text {
-  "OK needs={state.computer(name).needs.sorted().join(",")}"
+  needs = state.computer(name).needs
+  by_finding = Finding.all.map(finding => {
+    "{finding.name}={commas(needs.filter(need => state.finding(need) == finding))}"
+  })
+
+  "OK {by_finding.join(" ")}"
 }
+
+fn commas(names: [Text]) -> Text { names.sorted().join(",") }

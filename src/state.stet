@@ -6,7 +6,16 @@ import ./rejection { Rejection }
 
 pub data Computer { needs: List<Need> }
 
-pub data State { computers: store.Table<Name, Computer> = store.Table() }
+// What testing an application or a peripheral on the new system has shown.
+pub type Finding = untested | incompatible | compatible
+
+pub data State {
+  computers: store.Table<Name, Computer> = store.Table(),
+  // How many computers have each need. One that no computer has is left out.
+  need_counts: store.Table<Need, Int> = store.Table(),
+  // An untested need is left out.
+  findings: store.Table<Need, Finding> = store.Table(),
+}
 
 pub State is store.Tables
 
@@ -19,3 +28,5 @@ pub State is saved_state.Stored {
 pub fn State.computer(self, name: Name) -> Computer {
   @computers.get(name) else fail Rejection(:missing, "no computer {name}")
 }
+
+pub fn State.finding(self, need: Need) -> Finding { @findings.get(need) else :untested }

@@ -1,0 +1,27 @@
+// Helpers for tests that run the real main on a simulated network, disk and clock.
+import server/scenarios { write_bytes }
+import ./main
+
+const tokens_setting = "TOKENS=ann:Secret-token-of-ann,bo:Secret-token-of-bo"
+
+// Runs `scenario` with the connections "ann" and "bo" signed in.
+pub fn with_server(scenario: fn()) {
+  scenarios.run(main.main, settings: ["--listen", "127.0.0.1:8090", tokens_setting], () => {
+    for planner in ["ann", "bo"] { sign_in(planner, planner) }
+    scenario()
+  })
+}
+
+pub fn sign_in(connection: Str, planner: Str = "ann") {
+  expect send(connection, "LOGIN Secret-token-of-{planner}") == "OK {planner}"
+}
+
+// Sends a request on the named connection, which stays open, and returns the reply.
+pub fn send(connection: Str, request: Str) -> Text {
+  write_bytes(connection, "{request}\n", 10s).bytes().utf8_lossy().trim_end()
+}
+
+// Has Ann send each of these edits, which have to succeed.
+pub fn record(edits: [Str]) {
+  for line in edits { expect send("ann", line) == "OK" }
+}
