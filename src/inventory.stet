@@ -1,16 +1,22 @@
 // Edits to the inventory. Each runs on a draft of the State, which is discarded if it fails.
 import ./limits
-import ./names { Name, Need }
-import ./rejection { check_limit }
-import ./state { Computer, Finding, State }
+import ./names { Name, Names, Need }
+import ./rejection { check_limit, Rejection }
+import ./state { Computer, Counter, Finding, Group, State }
 
 // An edit replaces whatever was recorded under its name, so it's safe to send one again.
-pub type Edit = computer(name: Name, needs: List<Need>) | finding(need: Need, finding: Finding)
+pub type Edit =
+  | computer(name: Name, needs: List<Need>)
+  | finding(need: Need, finding: Finding)
+  | group(name: Name, members: Names)
+  | counter(name: Name, required: Size, desks: Names)
 
 pub fn apply(edit state: State, change: Edit) {
   match change {
     :computer(name, needs) => put_computer(edit state, name, needs)
     :finding(need, finding) => put_finding(edit state, need, finding)
+    :group(name, members) => put_group(edit state, name, members)
+    :counter(name, required, desks) => put_counter(edit state, name, required, desks)
   }
 }
 
@@ -35,4 +41,36 @@ fn put_finding(edit state: State, need: Need, finding: Finding) {
   if finding is :untested { return state.findings.remove(need) }
   state.findings.put(need, finding)
   check_limit(state.findings.size(), limits.max_needs, "findings")
+}
+
+fn put_group(edit state: State, name: Name, members: Names) {
+  check_computers_exist(state, members)
+  state.groups.put(name, Group { members })
+  check_limit(state.groups.size(), limits.max_groups, "groups")
+  for member in members {
+    memberships = state.groups.count_by(it => it.member, member)
+    check_limit(memberships, limits.max_groups_per_computer, "groups for a computer")
+  }
+}
+
+fn put_counter(edit state: State, name: Name, required: Size, desks: Names) {
+  check_limit(desks.size, limits.max_desks_per_counter, "desks at a counter")
+  check_computers_exist(state, desks)
+  for desk in desks {
+    if state.counter_of(desk) is some(other) and other != name {
+      fail Rejection(:in_use, "{desk} is a desk at counter {other}")
+    }
+  }
+
+  if required > desks.size {
+    fail Rejection(:understaffed, "counter {name} has too few desks")
+  }
+
+  state.counters.put(name, Counter { required, desks })
+}
+
+fn check_computers_exist(state: State, computers: [Name]) {
+  for name in computers {
+    if not state.computers.has(name) { fail Rejection(:missing, "no computer {name}") }
+  }
 }

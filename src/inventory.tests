@@ -30,3 +30,31 @@ test "a need counts against the quota only while a computer has it" {
   apply(edit state, :computer("pc0", []))
   apply(edit state, :computer("extra", ["app:new"]))
 }
+
+test "groups may overlap, and hold only computers that exist" with scenarios {
+  with_server(() => {
+    record(["COMPUTER a", "COMPUTER b", "GROUP tax b a B", "GROUP pay a"])
+    expect send("ann", "GROUP tax a ghost") == "ERR missing no computer ghost"
+    expect send("ann", "SHOW GROUP tax") == "OK computers=a,b"
+    expect send("ann", "SHOW COMPUTER a").contains(" groups=pay,tax ")
+  })
+}
+
+test "a desk counts once, at one counter" with scenarios {
+  with_server(() => {
+    record(["COMPUTER a", "COMPUTER b", "COUNTER front 1 a", "COUNTER front 2 a b"])
+    expect send("ann", "COUNTER front 2 a A") == "ERR understaffed counter front has too few desks"
+    expect send("ann", "COUNTER front 2 a ghost") == "ERR missing no computer ghost"
+    expect send("ann", "COUNTER back 1 b") == "ERR in_use b is a desk at counter front"
+    expect send("ann", "SHOW COUNTER front") == "OK required=2 desks=a,b"
+  })
+}
+
+test "an edit that turns out to be over a quota changes nothing" with scenarios {
+  with_server(() => {
+    record(["COMPUTER a"])
+    for i in 0..20 { record(["GROUP g{i} a"]) }
+    expect send("ann", "GROUP extra a") == "ERR limit at most 20 groups for a computer"
+    expect send("ann", "SHOW GROUP extra") == "ERR missing no group extra"
+  })
+}

@@ -8,3 +8,6 @@ pub const max_line_size = 256 << 10
 pub const max_computers = 20_000
 pub const max_needs_per_computer = 250
 pub const max_needs = 50_000
+pub const max_groups = 20_000
+pub const max_groups_per_computer = 20
+pub const max_desks_per_counter = 200

@@ -4,6 +4,9 @@ import ./limits
 // The name of a computer, a group or a counter.
 pub type Name = Text where is_name(it)
 
+// Some computers, in order and with none twice.
+pub type Names = List<Name> where it.size > 0 and every i in 1..it.size { it[i - 1] < it[i] }
+
 // Something that a computer depends on: an application, "app:NAME", or a peripheral, "device:NAME".
 pub type Need = Text where is_need(it)
 

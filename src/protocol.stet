@@ -1,13 +1,13 @@
 // Parses a line into a request. README.md lists the commands.
 import ./inventory { Edit }
 import ./limits
-import ./names { Name, Need }
+import ./names { Name, Names, Need }
 import ./rejection { Rejection }
 import ./state { Finding }
 
 pub type Request = record(Edit) | query(Query)
 
-pub type Query = computer(Name)
+pub type Query = computer(Name) | group(Name) | counter(Name)
 
 // Returns the token, which keeps its case.
 pub fn parse_login(line: [u8]) -> Text? {
@@ -21,7 +21,17 @@ pub fn parse(line: [u8]) -> Request {
   match words[..] {
     ["computer", name, ..] => :record(:computer(parse_name(name), parse_needs(words[2..])))
     ["finding", need, finding] => :record(:finding(parse_need(need), parse_finding(finding)))
+    ["group", name, _, ..] => :record(:group(parse_name(name), parse_names(words[2..])))
+    ["counter", name, required, _, ..] => :record(
+      :counter(
+        parse_name(name),
+        parse_number(required, 0, limits.max_desks_per_counter),
+        parse_names(words[3..]),
+      )
+    )
     ["show", "computer", name] => :query(:computer(parse_name(name)))
+    ["show", "group", name] => :query(:group(parse_name(name)))
+    ["show", "counter", name] => :query(:counter(parse_name(name)))
     [command, ..] if usage(command) is some(form) => fail Rejection(:bad, "usage: {form}")
     else => fail Rejection(:unknown, "command")
   }
@@ -29,14 +39,20 @@ pub fn parse(line: [u8]) -> Request {
 
 table usage(command: Str) -> Str? {
   "computer" => "COMPUTER name [need...]"
-  "show"     => "SHOW COMPUTER name"
+  "show"     => "SHOW COMPUTER|GROUP|COUNTER name"
   "finding"  => "FINDING need compatible|incompatible|untested"
+  "group"    => "GROUP name computer..."
+  "counter"  => "COUNTER name required computer..."
   else       => none
 }
 
 fn parse_name(word: Str) -> Name {
   Name.of(word)
     else fail Rejection(:bad, "a name is 1 to {limits.max_name_size} of a-z 0-9 - _ . +")
+}
+
+fn parse_names(words: [Str]) -> Names {
+  Set.of(words.map(word => parse_name(word))).keys().sorted()
 }
 
 fn parse_need(word: Str) -> Need {
@@ -48,4 +64,9 @@ fn parse_needs(words: [Str]) -> List<Need> { Set.of(words.map(word => parse_need
 fn parse_finding(word: Str) -> Finding {
   Finding.from_name(word)
     else fail Rejection(:bad, "a finding is compatible, incompatible or untested")
+}
+
+fn parse_number(word: Str, low: Size, high: Size) -> Size {
+  if word.parse_digits(10) is some(number) and low <= number <= high { return number }
+  fail Rejection(:bad, "expected a number from {low} to {high}")
 }

@@ -1,10 +1,12 @@
 // Why a request was refused. The client gets "ERR", the reason's name and the detail.
 
 pub type Reason =
-  | unknown  // There's no such command.
-  | bad      // The arguments are malformed or out of range.
-  | missing  // Something that the request names doesn't exist.
-  | limit    // The request would exceed a quota.
+  | unknown       // There's no such command.
+  | bad           // The arguments are malformed or out of range.
+  | missing       // Something that the request names doesn't exist.
+  | in_use        // The computer is in a group or at a counter.
+  | understaffed  // A counter would have too few working desks.
+  | limit         // The request would exceed a quota.
 
 pub data Rejection { reason: Reason, detail: Text }
 

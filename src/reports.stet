@@ -6,6 +6,11 @@ import ./state { Finding, State }
 pub fn answer(state: State, query: Query) -> Text {
   match query {
     :computer(name) => show_computer(state, name)
+    :group(name) => "OK computers={commas(state.group(name).members)}"
+    :counter(name) => {
+      counter = state.counter(name)
+      "OK required={counter.required} desks={commas(counter.desks)}"
+    }
   }
 }
 
@@ -15,7 +20,8 @@ fn show_computer(state: State, name: Name) -> Text {
     "{finding.name}={commas(needs.filter(need => state.finding(need) == finding))}"
   })
 
-  "OK {by_finding.join(" ")}"
+  counter = state.counter_of(name) else ""
+  "OK groups={commas(state.groups_of(name))} counter={counter} {by_finding.join(" ")}"
 }
 
 fn commas(names: [Text]) -> Text { names.sorted().join(",") }

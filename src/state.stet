@@ -1,7 +1,7 @@
 // The saved data, which all sessions share.
 import server/saved_state
 import server/store
-import ./names { Name, Need }
+import ./names { Name, Names, Need }
 import ./rejection { Rejection }
 
 pub data Computer { needs: List<Need> }
@@ -9,12 +9,34 @@ pub data Computer { needs: List<Need> }
 // What testing an application or a peripheral on the new system has shown.
 pub type Finding = untested | incompatible | compatible
 
+// Computers that share files, and so have to move together. Groups may overlap.
+pub data Group { members: Names }
+pub data GroupIndexes { member: store.Index<Name> }
+
+pub GroupIndexes is store.Indexes<Name, Group> {
+  fn add_keys(edit self, _name: Name, group: Group) {
+    for member in group.members { @member.add(member) }
+  }
+}
+
+// A public counter. Each desk is a computer, which is out of service in the week of its wave.
+pub data Counter { required: Size, desks: Names } where required <= desks.size
+pub data CounterIndexes { desk: store.Index<Name> }
+
+pub CounterIndexes is store.Indexes<Name, Counter> {
+  fn add_keys(edit self, _name: Name, counter: Counter) {
+    for desk in counter.desks { @desk.add_unique(desk) }
+  }
+}
+
 pub data State {
   computers: store.Table<Name, Computer> = store.Table(),
   // How many computers have each need. One that no computer has is left out.
   need_counts: store.Table<Need, Int> = store.Table(),
   // An untested need is left out.
   findings: store.Table<Need, Finding> = store.Table(),
+  groups: store.Table<Name, Group, store.InMemory, GroupIndexes> = store.Table(),
+  counters: store.Table<Name, Counter, store.InMemory, CounterIndexes> = store.Table(),
 }
 
 pub State is store.Tables
@@ -30,3 +52,19 @@ pub fn State.computer(self, name: Name) -> Computer {
 }
 
 pub fn State.finding(self, need: Need) -> Finding { @findings.get(need) else :untested }
+
+pub fn State.group(self, name: Name) -> Group {
+  @groups.get(name) else fail Rejection(:missing, "no group {name}")
+}
+
+pub fn State.counter(self, name: Name) -> Counter {
+  @counters.get(name) else fail Rejection(:missing, "no counter {name}")
+}
+
+pub fn State.groups_of(self, computer: Name) -> List<Name> {
+  @groups.all_with_key(it => it.member, computer).keys()
+}
+
+pub fn State.counter_of(self, computer: Name) -> Name? {
+  @counters.all_with_key(it => it.desk, computer).keys().first()
+}
