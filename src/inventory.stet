@@ -10,6 +10,9 @@ pub type Edit =
   | finding(need: Need, finding: Finding)
   | group(name: Name, members: Names)
   | counter(name: Name, required: Size, desks: Names)
+  | remove_computer(Name)
+  | remove_group(Name)
+  | remove_counter(Name)
 
 pub fn apply(edit state: State, change: Edit) {
   match change {
@@ -17,6 +20,15 @@ pub fn apply(edit state: State, change: Edit) {
     :finding(need, finding) => put_finding(edit state, need, finding)
     :group(name, members) => put_group(edit state, name, members)
     :counter(name, required, desks) => put_counter(edit state, name, required, desks)
+    :remove_computer(name) => remove_computer(edit state, name)
+    :remove_group(name) => {
+      _ = state.group(name)
+      state.groups.remove(name)
+    }
+    :remove_counter(name) => {
+      _ = state.counter(name)
+      state.counters.remove(name)
+    }
   }
 }
 
@@ -28,6 +40,19 @@ fn put_computer(edit state: State, name: Name, needs: [Need]) {
 
   state.computers.put(name, Computer { needs })
   check_limit(state.computers.size(), limits.max_computers, "computers")
+}
+
+fn remove_computer(edit state: State, name: Name) {
+  if state.groups_of(name).first() is some(group) {
+    fail Rejection(:in_use, "{name} is in group {group}")
+  }
+
+  if state.counter_of(name) is some(counter) {
+    fail Rejection(:in_use, "{name} is a desk at counter {counter}")
+  }
+
+  count_needs(edit state, state.computer(name).needs, -1)
+  state.computers.remove(name)
 }
 
 fn count_needs(edit state: State, needs: [Need], change: Int) {

@@ -58,3 +58,27 @@ test "an edit that turns out to be over a quota changes nothing" with scenarios 
     expect send("ann", "SHOW GROUP extra") == "ERR missing no group extra"
   })
 }
+
+test "a computer can be removed once no group or counter has it" with scenarios {
+  with_server(() => {
+    record(["COMPUTER a app:tax", "COMPUTER b", "GROUP tax a b", "COUNTER front 1 a"])
+    expect send("ann", "REMOVE COMPUTER a") == "ERR in_use a is in group tax"
+    record(["REMOVE GROUP tax"])
+    expect send("ann", "REMOVE COMPUTER a") == "ERR in_use a is a desk at counter front"
+    record(["REMOVE COUNTER front", "REMOVE COMPUTER a"])
+
+    expect send("ann", "LIST COMPUTERS") == "OK 1\nb"
+    for kind in ["computer", "group", "counter"] {
+      expect send("ann", "REMOVE {kind} a") == "ERR missing no {kind} a"
+    }
+  })
+}
+
+test "what was recorded can be listed" with scenarios {
+  with_server(() => {
+    record(["COMPUTER a", "GROUP tax a", "COUNTER front 1 a", "FINDING app:tax incompatible"])
+    expect send("bo", "LIST GROUPS") == "OK 1\ntax"
+    expect send("bo", "LIST COUNTERS") == "OK 1\nfront"
+    expect send("bo", "LIST FINDINGS") == "OK 1\napp:tax=incompatible"
+  })
+}

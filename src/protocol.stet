@@ -7,7 +7,8 @@ import ./state { Finding }
 
 pub type Request = record(Edit) | query(Query)
 
-pub type Query = computer(Name) | group(Name) | counter(Name)
+pub type Query = computer(Name) | group(Name) | counter(Name) | list(Catalog)
+pub type Catalog = computers | groups | counters | findings
 
 // Returns the token, which keeps its case.
 pub fn parse_login(line: [u8]) -> Text? {
@@ -29,6 +30,10 @@ pub fn parse(line: [u8]) -> Request {
         parse_names(words[3..]),
       )
     )
+    ["remove", "computer", name] => :record(:remove_computer(parse_name(name)))
+    ["remove", "group", name] => :record(:remove_group(parse_name(name)))
+    ["remove", "counter", name] => :record(:remove_counter(parse_name(name)))
+    ["list", word] if Catalog.from_name(word) is some(catalog) => :query(:list(catalog))
     ["show", "computer", name] => :query(:computer(parse_name(name)))
     ["show", "group", name] => :query(:group(parse_name(name)))
     ["show", "counter", name] => :query(:counter(parse_name(name)))
@@ -43,6 +48,8 @@ table usage(command: Str) -> Str? {
   "finding"  => "FINDING need compatible|incompatible|untested"
   "group"    => "GROUP name computer..."
   "counter"  => "COUNTER name required computer..."
+  "remove"   => "REMOVE COMPUTER|GROUP|COUNTER name"
+  "list"     => "LIST COMPUTERS|GROUPS|COUNTERS|FINDINGS"
   else       => none
 }
 

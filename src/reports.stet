@@ -11,6 +11,10 @@ pub fn answer(state: State, query: Query) -> Text {
       counter = state.counter(name)
       "OK required={counter.required} desks={commas(counter.desks)}"
     }
+    :list(:computers) => listing(state.computers.all().keys())
+    :list(:groups) => listing(state.groups.all().keys())
+    :list(:counters) => listing(state.counters.all().keys())
+    :list(:findings) => listing(state.findings.all().map(row => "{row.key()}={row.value().name}"))
   }
 }
 
@@ -22,6 +26,13 @@ fn show_computer(state: State, name: Name) -> Text {
 
   counter = state.counter_of(name) else ""
   "OK groups={commas(state.groups_of(name))} counter={counter} {by_finding.join(" ")}"
+}
+
+// A listing is "OK n" and then n rows.
+fn listing(rows: [Text]) -> Text {
+  var reply = "OK {rows.size}"
+  for row in rows { reply.add("\n{row}") }
+  reply
 }
 
 fn commas(names: [Text]) -> Text { names.sorted().join(",") }
