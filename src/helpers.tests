@@ -21,7 +21,7 @@ pub fn send(connection: Str, request: Str) -> Text {
   write_bytes(connection, "{request}\n", 10s).bytes().utf8_lossy().trim_end()
 }
 
-// Has Ann send each of these edits, which have to succeed.
+// Has Ann send each of these requests, which have to succeed.
 pub fn record(edits: [Str]) {
   for line in edits { expect send("ann", line) == "OK" }
 }

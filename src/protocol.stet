@@ -5,9 +5,17 @@ import ./names { Name, Names, Need }
 import ./rejection { Rejection }
 import ./state { Finding }
 
-pub type Request = record(Edit) | query(Query)
+pub type Request = record(Edit) | query(Query) | assume(List<Need>) | retract(List<Need>) | reset
 
-pub type Query = computer(Name) | group(Name) | counter(Name) | list(Catalog)
+pub type Query =
+  | computer(Name)
+  | group(Name)
+  | counter(Name)
+  | list(Catalog)
+  | assumed
+  | ready
+  | newly_ready
+
 pub type Catalog = computers | groups | counters | findings
 
 // Returns the token, which keeps its case.
@@ -37,6 +45,12 @@ pub fn parse(line: [u8]) -> Request {
     ["show", "computer", name] => :query(:computer(parse_name(name)))
     ["show", "group", name] => :query(:group(parse_name(name)))
     ["show", "counter", name] => :query(:counter(parse_name(name)))
+    ["assume", _, ..] => :assume(parse_needs(words[1..]))
+    ["retract", _, ..] => :retract(parse_needs(words[1..]))
+    ["reset"] => :reset
+    ["assumed"] => :query(:assumed)
+    ["ready"] => :query(:ready)
+    ["ready", "new"] => :query(:newly_ready)
     [command, ..] if usage(command) is some(form) => fail Rejection(:bad, "usage: {form}")
     else => fail Rejection(:unknown, "command")
   }
@@ -50,6 +64,11 @@ table usage(command: Str) -> Str? {
   "counter"  => "COUNTER name required computer..."
   "remove"   => "REMOVE COMPUTER|GROUP|COUNTER name"
   "list"     => "LIST COMPUTERS|GROUPS|COUNTERS|FINDINGS"
+  "assume"   => "ASSUME need..."
+  "retract"  => "RETRACT need..."
+  "reset"    => "RESET"
+  "assumed"  => "ASSUMED"
+  "ready"    => "READY [NEW]"
   else       => none
 }
 

@@ -1,9 +1,12 @@
 // Words the replies to queries. A row is a line of KEY=VALUE words, and a value may be a list.
+import ./clusters { Cluster }
 import ./names { Name }
 import ./protocol { Query }
+import ./readiness { Ready }
+import ./session { Session }
 import ./state { Finding, State }
 
-pub fn answer(state: State, query: Query) -> Text {
+pub fn answer(state: State, session: Session, query: Query) -> Text {
   match query {
     :computer(name) => show_computer(state, name)
     :group(name) => "OK computers={commas(state.group(name).members)}"
@@ -15,6 +18,11 @@ pub fn answer(state: State, query: Query) -> Text {
     :list(:groups) => listing(state.groups.all().keys())
     :list(:counters) => listing(state.counters.all().keys())
     :list(:findings) => listing(state.findings.all().map(row => "{row.key()}={row.value().name}"))
+    :assumed => listing(session.assumed.keys().sorted())
+    :ready => list_ready(readiness.ready_clusters(state, session.assumed))
+    :newly_ready => list_ready(
+      readiness.ready_clusters(state, session.assumed).filter(it => it.basis is :assumed)
+    )
   }
 }
 
@@ -26,6 +34,14 @@ fn show_computer(state: State, name: Name) -> Text {
 
   counter = state.counter_of(name) else ""
   "OK groups={commas(state.groups_of(name))} counter={counter} {by_finding.join(" ")}"
+}
+
+fn list_ready(ready: [Ready]) -> Text {
+  listing(ready.map(it => "basis={it.basis.name} {describe_cluster(it.cluster)}"))
+}
+
+fn describe_cluster(cluster: Cluster) -> Text {
+  "groups={commas(cluster.groups)} computers={commas(cluster.computers)}"
 }
 
 // A listing is "OK n" and then n rows.

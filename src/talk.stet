@@ -1,4 +1,5 @@
 // Handles one connection. A write gets its reply only once it's on disk.
+import cores
 import error
 import net
 import server/auth_throttle
@@ -10,6 +11,7 @@ import ./limits
 import ./protocol { Request }
 import ./rejection { Rejection }
 import ./reports
+import ./session { Session }
 import ./state { database }
 
 // A session ends with its connection, so a planner who has signed in gets time to think.
@@ -22,18 +24,20 @@ pub const options: listener.Options = listener.Options {
 }
 
 pub fn handle_connection(edit connection: listener.Connection, tokens: config.Tokens) {
-  _planner = sign_in(edit connection, tokens) else return
+  planner = sign_in(edit connection, tokens) else return
+  var session = Session(planner)
   connection.idle_timeout = session_idle_timeout
   loop {
     connection.mark_idle()  // A shutdown doesn't wait for a connection that is between requests.
     line = connection.read_line(limits.max_line_size)
-    reply = respond(protocol.parse(line)) catch e {
+    reply = respond(edit session, protocol.parse(line)) catch e {
       match e {
         Rejection(rejection) => {
           // The client may be speaking another protocol, so its later lines mustn't run.
           if rejection.reason is :unknown { return connection.send("{rejection.reply()}\n") }
           rejection.reply()
         }
+        listener.EndReason(reason) => fail reason
         error.Error(failure) => {
           Log.line("can't save a change: {failure}")
           return connection.send("ERR down the change may not have been saved\n")
@@ -65,13 +69,29 @@ fn sign_in(edit connection: listener.Connection, tokens: config.Tokens) -> Text?
   none
 }
 
-fn respond(request: Request) -> Text {
+fn respond(edit session: Session, request: Request) -> Text {
   match request {
     :record(change) => {
       database.change(rules.no_caller(), (state, _) => inventory.apply(edit state, change))
       "OK"
     }
-    :query(query) => reports.answer(database.state(), query)
+    :query(query) => {
+      state = database.state()
+      cores.compute(() => reports.answer(state, session, query))
+        else fail listener.EndReason.aborted
+    }
+    :assume(fixes) => {
+      session.assume(database.state(), fixes)
+      "OK"
+    }
+    :retract(fixes) => {
+      session.retract(fixes)
+      "OK"
+    }
+    :reset => {
+      session.reset()
+      "OK"
+    }
   }
 }
 

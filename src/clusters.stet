@@ -1,0 +1,36 @@
+// Works out which computers have to move together.
+import ./names { Name }
+import ./state { State }
+
+// The unit that migrates: a group, along with every group that it overlaps, directly or through
+// others. A computer that's in no group is a cluster by itself.
+pub data Cluster { computers: List<Name>, groups: List<Name> }
+
+// Returns the clusters in the order of their first computers' names.
+pub fn waiting(state: State) -> List<Cluster> {
+  var clusters = List<Cluster>(), seen = Set<Name>()
+  for computer in state.computers.all().keys() {
+    if seen.has(computer) { continue }
+    cluster = cluster_of(state, computer)
+    seen.extend(cluster.computers)
+    clusters.push(cluster)
+  }
+
+  clusters
+}
+
+pub fn cluster_of(state: State, computer: Name) -> Cluster {
+  var to_visit: List<Name> = [computer]
+  var computers = Set.of(to_visit), groups = Set<Name>()
+  while to_visit.pop() is some(next) {
+    for name in state.groups_of(next) {
+      if not groups.add(name) { continue }
+      group = state.groups.get(name) else panic("an index only has rows that exist")
+      for member in group.members {
+        if computers.add(member) { to_visit.push(member) }
+      }
+    }
+  }
+
+  Cluster { computers: computers.keys().sorted(), groups: groups.keys().sorted() }
+}

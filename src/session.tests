@@ -1,0 +1,33 @@
+import server/scenarios
+import ./helpers { record, send, sign_in, with_server }
+
+with scenarios
+
+test "assumptions stay in their session, even for the same planner" {
+  with_server(() => {
+    record(["COMPUTER a app:tax", "ASSUME app:tax"])
+    sign_in("ann again")
+    for other in ["bo", "ann again"] {
+      expect send(other, "ASSUMED") == "OK 0"
+      expect send(other, "READY") == "OK 0"
+      expect send(other, "RESET") == "OK"
+    }
+
+    expect send("ann", "ASSUMED") == "OK 1\napp:tax"
+  })
+}
+
+test "fixes are assumed and retracted all together or not at all" {
+  with_server(() => {
+    record(["COMPUTER a app:tax app:pay"])
+    expect send("ann", "ASSUME app:tax app:typo") == "ERR missing no computer needs app:typo"
+    expect send("ann", "ASSUMED") == "OK 0"
+
+    record(["ASSUME app:tax app:pay", "RETRACT app:pay"])
+    expect send("ann", "RETRACT app:tax app:pay") == "ERR missing app:pay isn't assumed"
+    expect send("ann", "ASSUMED") == "OK 1\napp:tax"
+
+    record(["RESET"])
+    expect send("ann", "ASSUMED") == "OK 0"
+  })
+}
