@@ -15,6 +15,7 @@ pub type Query =
   | assumed
   | ready
   | newly_ready
+  | blockers(count: Size?)
 
 pub type Catalog = computers | groups | counters | findings
 
@@ -51,6 +52,8 @@ pub fn parse(line: [u8]) -> Request {
     ["assumed"] => :query(:assumed)
     ["ready"] => :query(:ready)
     ["ready", "new"] => :query(:newly_ready)
+    ["blockers"] => :query(:blockers(none))
+    ["blockers", count] => :query(:blockers(parse_number(count, 1, limits.max_needs)))
     [command, ..] if usage(command) is some(form) => fail Rejection(:bad, "usage: {form}")
     else => fail Rejection(:unknown, "command")
   }
@@ -69,6 +72,7 @@ table usage(command: Str) -> Str? {
   "reset"    => "RESET"
   "assumed"  => "ASSUMED"
   "ready"    => "READY [NEW]"
+  "blockers" => "BLOCKERS [count]"
   else       => none
 }
 

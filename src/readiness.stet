@@ -16,6 +16,25 @@ pub fn ready_clusters(state: State, assumed: Set<Need>) -> List<Ready> {
   })
 }
 
+// A need that's neither compatible nor assumed to be fixed. It holds back every computer of a
+// cluster that has it, and holds them back alone if the cluster has no other blocker.
+pub data Blocker { need: Need, held_alone: Int = 0, held: Int = 0 }
+
+// The blocker whose fix would free the most computers comes first.
+pub fn ranked_blockers(state: State, assumed: Set<Need>) -> List<Blocker> {
+  var blockers = Map<Need, Blocker>()
+  for cluster in clusters.waiting(state) {
+    remaining = unmet_needs(state, cluster).difference(assumed)
+    for need in remaining {
+      edit blocker = blockers.get_or_insert_by(need, () => Blocker { need })
+      blocker.held += cluster.computers.size
+      if remaining.size == 1 { blocker.held_alone += cluster.computers.size }
+    }
+  }
+
+  blockers.values().sorted_by(it => (-it.held_alone, -it.held, it.need[..]))
+}
+
 // The cluster's needs that haven't been found compatible.
 fn unmet_needs(state: State, cluster: Cluster) -> Set<Need> {
   var unmet = Set<Need>()

@@ -23,6 +23,7 @@ pub fn answer(state: State, session: Session, query: Query) -> Text {
     :newly_ready => list_ready(
       readiness.ready_clusters(state, session.assumed).filter(it => it.basis is :assumed)
     )
+    :blockers(count) => list_blockers(state, session, count)
   }
 }
 
@@ -38,6 +39,15 @@ fn show_computer(state: State, name: Name) -> Text {
 
 fn list_ready(ready: [Ready]) -> Text {
   listing(ready.map(it => "basis={it.basis.name} {describe_cluster(it.cluster)}"))
+}
+
+fn list_blockers(state: State, session: Session, count: Size?) -> Text {
+  ranked = readiness.ranked_blockers(state, session.assumed)
+  rows = ranked.first_items(count else ranked.size).map(it => {
+    "need={it.need} finding={state.finding(it.need).name} alone={it.held_alone} total={it.held}"
+  })
+
+  listing(rows)
 }
 
 fn describe_cluster(cluster: Cluster) -> Text {
