@@ -1,12 +1,14 @@
 // Helpers for tests that run the real main on a simulated network, disk and clock.
-import server/scenarios { write_bytes }
+import time
+import server/scenarios { move_clock, write_bytes }
 import ./main
 
 const tokens_setting = "TOKENS=ann:Secret-token-of-ann,bo:Secret-token-of-bo"
 
-// Runs `scenario` with the connections "ann" and "bo" signed in.
+// Runs `scenario` on Monday 2030-01-07, with the connections "ann" and "bo" signed in.
 pub fn with_server(scenario: fn()) {
   scenarios.run(main.main, settings: ["--listen", "127.0.0.1:8090", tokens_setting], () => {
+    move_clock(time.Date { year: 2030, month: 1, day: 7 }.start_of_day() - Clock.now())
     for planner in ["ann", "bo"] { sign_in(planner, planner) }
     scenario()
   })
@@ -24,4 +26,9 @@ pub fn send(connection: Str, request: Str) -> Text {
 // Has Ann send each of these requests, which have to succeed.
 pub fn record(edits: [Str]) {
   for line in edits { expect send("ann", line) == "OK" }
+}
+
+// Records a computer with no needs for each word.
+pub fn record_computers(names: Str) {
+  for name in names.words() { record(["COMPUTER {name}"]) }
 }

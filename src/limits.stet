@@ -11,3 +11,4 @@ pub const max_needs = 50_000
 pub const max_groups = 20_000
 pub const max_groups_per_computer = 20
 pub const max_desks_per_counter = 200
+pub const max_weeks_per_plan = 520

@@ -1,11 +1,19 @@
 // Parses a line into a request. README.md lists the commands.
+import time
 import ./inventory { Edit }
 import ./limits
 import ./names { Name, Names, Need }
 import ./rejection { Rejection }
 import ./state { Finding }
+import ./weeks { Week }
 
-pub type Request = record(Edit) | query(Query) | assume(List<Need>) | retract(List<Need>) | reset
+pub type Request =
+  | record(Edit)
+  | query(Query)
+  | assume(List<Need>)
+  | retract(List<Need>)
+  | reset
+  | plan(calendar: List<Week>, max_size: Size)
 
 pub type Query =
   | computer(Name)
@@ -16,6 +24,7 @@ pub type Query =
   | ready
   | newly_ready
   | blockers(count: Size?)
+  | draft
 
 pub type Catalog = computers | groups | counters | findings
 
@@ -54,6 +63,9 @@ pub fn parse(line: [u8]) -> Request {
     ["ready", "new"] => :query(:newly_ready)
     ["blockers"] => :query(:blockers(none))
     ["blockers", count] => :query(:blockers(parse_number(count, 1, limits.max_needs)))
+    ["plan", first, count, size] =>
+      :plan(parse_calendar(first, count), parse_number(size, 1, limits.max_computers))
+    ["draft"] => :query(:draft)
     [command, ..] if usage(command) is some(form) => fail Rejection(:bad, "usage: {form}")
     else => fail Rejection(:unknown, "command")
   }
@@ -73,6 +85,8 @@ table usage(command: Str) -> Str? {
   "assumed"  => "ASSUMED"
   "ready"    => "READY [NEW]"
   "blockers" => "BLOCKERS [count]"
+  "plan"     => "PLAN first-week weeks computers-per-week"
+  "draft"    => "DRAFT"
   else       => none
 }
 
@@ -99,4 +113,14 @@ fn parse_finding(word: Str) -> Finding {
 fn parse_number(word: Str, low: Size, high: Size) -> Size {
   if word.parse_digits(10) is some(number) and low <= number <= high { return number }
   fail Rejection(:bad, "expected a number from {low} to {high}")
+}
+
+fn parse_week(word: Str) -> Week {
+  if time.Date.read(word) is some(date) and Week.of(date) is some(week) { return week }
+  fail Rejection(:bad, "a week is its Monday, as YYYY-MM-DD")
+}
+
+fn parse_calendar(first: Str, count: Str) -> List<Week> {
+  weeks.consecutive(parse_week(first), parse_number(count, 1, limits.max_weeks_per_plan))
+    else fail Rejection(:bad, "the calendar ends in 9999")
 }

@@ -6,6 +6,7 @@ pub type Reason =
   | missing       // Something that the request names doesn't exist.
   | in_use        // The computer is in a group or at a counter.
   | understaffed  // A counter would have too few working desks.
+  | past          // The week is over.
   | limit         // The request would exceed a quota.
 
 pub data Rejection { reason: Reason, detail: Text }

@@ -1,6 +1,7 @@
 // Words the replies to queries. A row is a line of KEY=VALUE words, and a value may be a list.
 import ./clusters { Cluster }
 import ./names { Name }
+import ./packing { Draft, LeftOut }
 import ./protocol { Query }
 import ./readiness { Ready }
 import ./session { Session }
@@ -24,6 +25,7 @@ pub fn answer(state: State, session: Session, query: Query) -> Text {
       readiness.ready_clusters(state, session.assumed).filter(it => it.basis is :assumed)
     )
     :blockers(count) => list_blockers(state, session, count)
+    :draft => list_draft(session.draft)
   }
 }
 
@@ -48,6 +50,22 @@ fn list_blockers(state: State, session: Session, count: Size?) -> Text {
   })
 
   listing(rows)
+}
+
+pub fn list_draft(draft: Draft) -> Text {
+  rows =
+    draft.waves.map(it => "week={it.week} basis={it.basis.name} computers={commas(it.computers)}")
+  listing(rows + draft.left_out.map(describe_left_out))
+}
+
+fn describe_left_out(left_out: LeftOut) -> Text {
+  reason: Text = match left_out.obstacle {
+    :too_large => "too_large"
+    :counter(name) => "counter:{name}"
+    :no_room => "no_room"
+  }
+
+  "left_out={reason} {describe_cluster(left_out.cluster)}"
 }
 
 fn describe_cluster(cluster: Cluster) -> Text {

@@ -1,10 +1,15 @@
 // What's private to one planning session. Its connection's task owns it, and it's never saved.
 import ./limits
 import ./names { Need }
+import ./packing { Draft }
 import ./rejection { check_limit, Rejection }
 import ./state { State }
 
-pub type Session { pub readonly planner: Text, pub readonly assumed: Set<Need> = Set() }
+pub type Session {
+  pub readonly planner: Text,
+  pub readonly assumed: Set<Need> = Set(),
+  pub draft: Draft = Draft {},
+}
 
 pub fn Session.new(planner: Str) -> Session { Session { planner } }
 

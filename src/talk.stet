@@ -2,17 +2,21 @@
 import cores
 import error
 import net
+import time
 import server/auth_throttle
 import server/config
 import server/listener
 import server/rules
 import ./inventory
 import ./limits
+import ./packing
 import ./protocol { Request }
+import ./readiness
 import ./rejection { Rejection }
 import ./reports
 import ./session { Session }
-import ./state { database }
+import ./state { database, State }
+import ./weeks
 
 // A session ends with its connection, so a planner who has signed in gets time to think.
 const session_idle_timeout = 2h
@@ -75,11 +79,7 @@ fn respond(edit session: Session, request: Request) -> Text {
       database.change(rules.no_caller(), (state, _) => inventory.apply(edit state, change))
       "OK"
     }
-    :query(query) => {
-      state = database.state()
-      cores.compute(() => reports.answer(state, session, query))
-        else fail listener.EndReason.aborted
-    }
+    :query(query) => study(state => reports.answer(state, session, query))
     :assume(fixes) => {
       session.assume(database.state(), fixes)
       "OK"
@@ -92,7 +92,21 @@ fn respond(edit session: Session, request: Request) -> Text {
       session.reset()
       "OK"
     }
+    :plan(calendar, max_size) => {
+      weeks.check_not_over(calendar[0], time.date(Clock.now()))
+      session.draft = study(state => {
+        packing.pack(state, readiness.ready_clusters(state, session.assumed), calendar, max_size)
+      })
+
+      reports.list_draft(session.draft)
+    }
   }
+}
+
+// Runs long work on one snapshot of the State, while other connections are served.
+fn study<T: Copy + Owned, E: Copy>(work: pure fn(State) -> T fails E) -> T {
+  state = database.state()
+  cores.compute(() => work(state)) else fail listener.EndReason.aborted
 }
 
 pub fn send_goodbye(socket: net.Conn, reason: listener.EndReason) {

@@ -1,0 +1,93 @@
+// Packs ready clusters into a draft of weekly waves.
+import ./clusters { Cluster }
+import ./names { Name }
+import ./readiness { Basis, Ready }
+import ./state { State }
+import ./weeks { Week }
+
+pub data Draft { waves: List<Wave> = [], left_out: List<LeftOut> = [] }
+
+// `max_size` is the most computers that may move in the week.
+pub data Wave { week: Week, max_size: Size, computers: List<Name> = [], basis: Basis = :tested }
+
+pub data LeftOut { cluster: Cluster, obstacle: Obstacle }
+
+pub type Obstacle =
+  | too_large      // It's larger than a whole wave.
+  | counter(Name)  // It has more of this counter's desks than the counter can ever spare.
+  | no_room        // It would fit in an empty week.
+
+// Gives each cluster the first week that has room for it. That's quick, but may not use the fewest
+// weeks possible.
+pub fn pack(state: State, ready: [Ready], calendar: [Week], max_size: Size) -> Draft {
+  var slots = calendar.map(week => Slot(week, max_size)), left_out = List<LeftOut>()
+  for candidate in in_packing_order(ready.map(it => Candidate(state, it))) {
+    if slots.find_where(slot => slot.has_room_for(candidate)) is some(at) {
+      slots[at].add(candidate)
+    } else {
+      left_out.push(LeftOut { cluster: candidate.cluster, obstacle: candidate.obstacle(max_size) })
+    }
+  }
+
+  Draft { waves: slots.map(slot => slot.wave).filter(wave => wave.computers.size > 0), left_out }
+}
+
+// Tested clusters come first, so that an assumption never displaces one. Next are those with desks,
+// which a counter may release only a few at a time, and then the largest.
+fn in_packing_order(candidates: [Candidate]) -> List<Candidate> {
+  candidates.sorted_by(it => (it.basis is :assumed, it.demands.is_empty(), -it.size()))
+}
+
+// ## A cluster to place
+
+type Candidate { cluster: Cluster, basis: Basis, demands: List<Demand> }
+
+// How many of a counter's desks a cluster has, and how many the counter can do without.
+type Demand { counter: Name, desks: Int, spare: Int }
+
+fn Candidate.new(state: State, ready: Ready) -> Candidate {
+  demands = desks_by_counter(state, ready.cluster.computers).map((name, desks) => {
+    counter = state.counters.get(name) else panic("an index only has rows that exist")
+    Demand { counter: name, desks, spare: counter.desks.size - counter.required }
+  })
+
+  Candidate { cluster: ready.cluster, basis: ready.basis, demands }
+}
+
+fn Candidate.size(self) -> Size { @cluster.computers.size }
+
+fn Candidate.obstacle(self, max_size: Size) -> Obstacle {
+  if @demands.first_where(it => it.desks > it.spare) is some(demand) {
+    return :counter(demand.counter)
+  }
+
+  if @size() > max_size { :too_large } else { :no_room }
+}
+
+fn desks_by_counter(state: State, computers: [Name]) -> Map<Name, Int> {
+  var desks = Map<Name, Int>()
+  for computer in computers {
+    if state.counter_of(computer) is some(counter) { desks.increment(counter) }
+  }
+
+  desks
+}
+
+// ## A week that's being filled
+
+type Slot { wave: Wave, desks_out: Map<Name, Int> }
+
+fn Slot.new(week: Week, max_size: Size) -> Slot {
+  Slot { wave: Wave { week, max_size }, desks_out: Map() }
+}
+
+fn Slot.has_room_for(self, candidate: Candidate) -> Bool {
+  @wave.computers.size + candidate.size() <= @wave.max_size
+    and candidate.demands.all(it => (@desks_out.get(it.counter) else 0) + it.desks <= it.spare)
+}
+
+fn Slot.add(edit self, candidate: Candidate) {
+  @wave.computers.extend(candidate.cluster.computers)
+  if candidate.basis is :assumed { @wave.basis = :assumed }
+  for demand in candidate.demands { @desks_out.get_or_insert(demand.counter, 0) += demand.desks }
+}

@@ -1,0 +1,55 @@
+import server/scenarios
+import ./helpers { record, record_computers, send, with_server }
+
+with scenarios
+
+test "desks are spread over the weeks, and the other computers fill the gaps" {
+  with_server(() => {
+    record_computers("a b c d1 d2 d3")
+    record(["GROUP tax b c", "COUNTER front 2 d1 d2 d3"])
+    draft = """
+      OK 3
+      week=2030-01-07 basis=tested computers=b,c,d1
+      week=2030-01-14 basis=tested computers=a,d2
+      week=2030-01-21 basis=tested computers=d3
+      """
+    expect send("ann", "PLAN 2030-01-07 9 3") == draft
+    expect send("ann", "DRAFT") == draft
+    expect send("bo", "DRAFT") == "OK 0"
+  })
+}
+
+test "a draft says why it left a ready group out" {
+  with_server(() => {
+    record_computers("a b c d1 d2 e f g")
+    record(["GROUP big a b c", "GROUP desks d1 d2", "COUNTER front 1 d1 d2"])
+    expect send("ann", "PLAN 2030-01-07 1 2") == """
+      OK 4
+      week=2030-01-07 basis=tested computers=e,f
+      left_out=counter:front groups=desks computers=d1,d2
+      left_out=too_large groups=big computers=a,b,c
+      left_out=no_room groups= computers=g
+      """
+  })
+}
+
+test "an assumed fix doesn't displace a computer that's really ready" {
+  with_server(() => {
+    record(["COMPUTER a app:tax", "COMPUTER b", "COMPUTER c app:pay", "ASSUME app:tax"])
+    expect send("ann", "PLAN 2030-01-07 9 1") == """
+      OK 2
+      week=2030-01-07 basis=tested computers=b
+      week=2030-01-14 basis=assumed computers=a
+      """
+  })
+}
+
+test "a plan starts on a Monday, in a week that isn't over" {
+  with_server(() => {
+    expect send("ann", "PLAN 2030-01-08 1 1") == "ERR bad a week is its Monday, as YYYY-MM-DD"
+    expect send("ann", "PLAN 2029-12-31 1 1") == "ERR past the week of 2029-12-31 is over"
+    expect send("ann", "PLAN 2030-01-07 0 1") == "ERR bad expected a number from 1 to 520"
+    expect send("ann", "PLAN 9999-12-27 1 1") == "OK 0"
+    expect send("ann", "PLAN 9999-12-27 2 1") == "ERR bad the calendar ends in 9999"
+  })
+}

@@ -1,0 +1,16 @@
+import time
+import ./rejection { Rejection }
+
+// A week goes by the date of its Monday.
+pub type Week = time.Date where it.weekday() == 1
+
+// Returns none if the calendar ends first.
+pub fn consecutive(first: Week, count: Size) -> List<Week>? {
+  var found = List<Week>()
+  for i in 0..count { found.push(try first.plus_days(7 * i)) }
+  found
+}
+
+pub fn check_not_over(week: Week, today: time.Date) {
+  if time.days_between(week, today) >= 7 { fail Rejection(:past, "the week of {week} is over") }
+}
