@@ -6,11 +6,11 @@ import ./state { State }
 // others. A computer that's in no group is a cluster by itself.
 pub data Cluster { computers: List<Name>, groups: List<Name> }
 
-// Returns the clusters in the order of their first computers' names.
+// Returns the clusters that are in no wave yet, in the order of their first computers' names.
 pub fn waiting(state: State) -> List<Cluster> {
   var clusters = List<Cluster>(), seen = Set<Name>()
   for computer in state.computers.all().keys() {
-    if seen.has(computer) { continue }
+    if seen.has(computer) or state.bookings.has(computer) { continue }
     cluster = cluster_of(state, computer)
     seen.extend(cluster.computers)
     clusters.push(cluster)

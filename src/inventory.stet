@@ -1,7 +1,9 @@
 // Edits to the inventory. Each runs on a draft of the State, which is discarded if it fails.
+import time
 import ./limits
 import ./names { Name, Names, Need }
 import ./rejection { check_limit, Rejection }
+import ./safety
 import ./state { Computer, Counter, Finding, Group, State }
 
 // An edit replaces whatever was recorded under its name, so it's safe to send one again.
@@ -14,12 +16,12 @@ pub type Edit =
   | remove_group(Name)
   | remove_counter(Name)
 
-pub fn apply(edit state: State, change: Edit) {
+pub fn apply(edit state: State, change: Edit, today: time.Date) {
   match change {
     :computer(name, needs) => put_computer(edit state, name, needs)
     :finding(need, finding) => put_finding(edit state, need, finding)
     :group(name, members) => put_group(edit state, name, members)
-    :counter(name, required, desks) => put_counter(edit state, name, required, desks)
+    :counter(name, required, desks) => put_counter(edit state, name, required, desks, today)
     :remove_computer(name) => remove_computer(edit state, name)
     :remove_group(name) => {
       _ = state.group(name)
@@ -43,6 +45,7 @@ fn put_computer(edit state: State, name: Name, needs: [Need]) {
 }
 
 fn remove_computer(edit state: State, name: Name) {
+  state.check_unbooked(name)
   if state.groups_of(name).first() is some(group) {
     fail Rejection(:in_use, "{name} is in group {group}")
   }
@@ -70,7 +73,9 @@ fn put_finding(edit state: State, need: Need, finding: Finding) {
 
 fn put_group(edit state: State, name: Name, members: Names) {
   check_computers_exist(state, members)
-  state.groups.put(name, Group { members })
+  group = Group { members }
+  safety.check_whole(state, name, group)
+  state.groups.put(name, group)
   check_limit(state.groups.size(), limits.max_groups, "groups")
   for member in members {
     memberships = state.groups.count_by(it => it.member, member)
@@ -78,7 +83,7 @@ fn put_group(edit state: State, name: Name, members: Names) {
   }
 }
 
-fn put_counter(edit state: State, name: Name, required: Size, desks: Names) {
+fn put_counter(edit state: State, name: Name, required: Size, desks: Names, today: time.Date) {
   check_limit(desks.size, limits.max_desks_per_counter, "desks at a counter")
   check_computers_exist(state, desks)
   for desk in desks {
@@ -91,7 +96,9 @@ fn put_counter(edit state: State, name: Name, required: Size, desks: Names) {
     fail Rejection(:understaffed, "counter {name} has too few desks")
   }
 
-  state.counters.put(name, Counter { required, desks })
+  counter = Counter { required, desks }
+  safety.check_staffed(state, name, counter, today)
+  state.counters.put(name, counter)
 }
 
 fn check_computers_exist(state: State, computers: [Name]) {

@@ -2,6 +2,8 @@ import server/scenarios
 import ./helpers { record, send, with_server }
 import ./rejection { Rejection }
 
+const today = time.Date { year: 2030, month: 1, day: 7 }
+
 test "a need is untested until there's a finding, and the latest one counts" with scenarios {
   with_server(() => {
     record([
@@ -21,14 +23,17 @@ test "a need counts against the quota only while a computer has it" {
   var state = State {}
   for computer in 0..200 {
     needs = List.filled_by(250, i => Need("app:{computer}-{i}"))
-    apply(edit state, :computer("pc{computer}", needs))
+    apply(edit state, :computer("pc{computer}", needs), today)
   }
 
   var full = copy state
-  expect apply(edit full, :computer("extra", ["app:new"])) fails Rejection { reason: :limit, .. }
+  expect apply(edit full, :computer("extra", ["app:new"]), today) fails Rejection {
+    reason: :limit,
+    ..,
+  }
 
-  apply(edit state, :computer("pc0", []))
-  apply(edit state, :computer("extra", ["app:new"]))
+  apply(edit state, :computer("pc0", []), today)
+  apply(edit state, :computer("extra", ["app:new"]), today)
 }
 
 test "groups may overlap, and hold only computers that exist" with scenarios {

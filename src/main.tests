@@ -11,7 +11,7 @@ test "a recorded computer survives a power failure" {
     start([])
     sign_in("after")
     expect send("after", "show computer pc1")
-      == "OK groups= counter= untested=app:tax,device:scanner incompatible= compatible="
+      == "OK week= groups= counter= untested=app:tax,device:scanner incompatible= compatible="
   })
 }
 

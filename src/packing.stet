@@ -20,7 +20,7 @@ pub type Obstacle =
 // Gives each cluster the first week that has room for it. That's quick, but may not use the fewest
 // weeks possible.
 pub fn pack(state: State, ready: [Ready], calendar: [Week], max_size: Size) -> Draft {
-  var slots = calendar.map(week => Slot(week, max_size)), left_out = List<LeftOut>()
+  var slots = calendar.map(week => Slot(state, week, max_size)), left_out = List<LeftOut>()
   for candidate in in_packing_order(ready.map(it => Candidate(state, it))) {
     if slots.find_where(slot => slot.has_room_for(candidate)) is some(at) {
       slots[at].add(candidate)
@@ -75,19 +75,26 @@ fn desks_by_counter(state: State, computers: [Name]) -> Map<Name, Int> {
 
 // ## A week that's being filled
 
-type Slot { wave: Wave, desks_out: Map<Name, Int> }
+// Both counts include what's already committed for the week.
+type Slot { wave: Wave, moving: Int, desks_out: Map<Name, Int> }
 
-fn Slot.new(week: Week, max_size: Size) -> Slot {
-  Slot { wave: Wave { week, max_size }, desks_out: Map() }
+fn Slot.new(state: State, week: Week, max_size: Size) -> Slot {
+  booked = state.booked_in(week)
+  Slot {
+    wave: Wave { week, max_size },
+    moving: booked.size,
+    desks_out: desks_by_counter(state, booked),
+  }
 }
 
 fn Slot.has_room_for(self, candidate: Candidate) -> Bool {
-  @wave.computers.size + candidate.size() <= @wave.max_size
+  @moving + candidate.size() <= @wave.max_size
     and candidate.demands.all(it => (@desks_out.get(it.counter) else 0) + it.desks <= it.spare)
 }
 
 fn Slot.add(edit self, candidate: Candidate) {
   @wave.computers.extend(candidate.cluster.computers)
+  @moving += candidate.size()
   if candidate.basis is :assumed { @wave.basis = :assumed }
   for demand in candidate.demands { @desks_out.get_or_insert(demand.counter, 0) += demand.desks }
 }

@@ -14,6 +14,7 @@ pub type Request =
   | retract(List<Need>)
   | reset
   | plan(calendar: List<Week>, max_size: Size)
+  | commit(week: Week?)  // With none, the whole draft.
 
 pub type Query =
   | computer(Name)
@@ -25,6 +26,7 @@ pub type Query =
   | newly_ready
   | blockers(count: Size?)
   | draft
+  | waves
 
 pub type Catalog = computers | groups | counters | findings
 
@@ -66,6 +68,9 @@ pub fn parse(line: [u8]) -> Request {
     ["plan", first, count, size] =>
       :plan(parse_calendar(first, count), parse_number(size, 1, limits.max_computers))
     ["draft"] => :query(:draft)
+    ["commit", "all"] => :commit(none)
+    ["commit", week] => :commit(parse_week(week))
+    ["waves"] => :query(:waves)
     [command, ..] if usage(command) is some(form) => fail Rejection(:bad, "usage: {form}")
     else => fail Rejection(:unknown, "command")
   }
@@ -87,6 +92,8 @@ table usage(command: Str) -> Str? {
   "blockers" => "BLOCKERS [count]"
   "plan"     => "PLAN first-week weeks computers-per-week"
   "draft"    => "DRAFT"
+  "commit"   => "COMMIT week|ALL"
+  "waves"    => "WAVES"
   else       => none
 }
 

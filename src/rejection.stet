@@ -6,6 +6,10 @@ pub type Reason =
   | missing       // Something that the request names doesn't exist.
   | in_use        // The computer is in a group or at a counter.
   | understaffed  // A counter would have too few working desks.
+  | divided       // A group wouldn't move together.
+  | not_ready     // A computer has a need that hasn't been found compatible.
+  | booked        // The computer is in a committed wave.
+  | full          // The week would have more computers than its plan allows.
   | past          // The week is over.
   | limit         // The request would exceed a quota.
 

@@ -4,6 +4,7 @@ import ./names { Name }
 import ./packing { Draft, LeftOut }
 import ./protocol { Query }
 import ./readiness { Ready }
+import ./safety
 import ./session { Session }
 import ./state { Finding, State }
 
@@ -26,6 +27,7 @@ pub fn answer(state: State, session: Session, query: Query) -> Text {
     )
     :blockers(count) => list_blockers(state, session, count)
     :draft => list_draft(session.draft)
+    :waves => list_waves(state)
   }
 }
 
@@ -36,7 +38,8 @@ fn show_computer(state: State, name: Name) -> Text {
   })
 
   counter = state.counter_of(name) else ""
-  "OK groups={commas(state.groups_of(name))} counter={counter} {by_finding.join(" ")}"
+  week = state.bookings.get(name).map(it => "{it}") else ""
+  "OK week={week} groups={commas(state.groups_of(name))} counter={counter} {by_finding.join(" ")}"
 }
 
 fn list_ready(ready: [Ready]) -> Text {
@@ -56,6 +59,22 @@ pub fn list_draft(draft: Draft) -> Text {
   rows =
     draft.waves.map(it => "week={it.week} basis={it.basis.name} computers={commas(it.computers)}")
   listing(rows + draft.left_out.map(describe_left_out))
+}
+
+fn list_waves(state: State) -> Text {
+  rows = Set.of(state.bookings.all().values()).keys().sorted().map(week => {
+    computers = state.booked_in(week)
+    at_risk = computers.filter(name => is_at_risk(state, name))
+    "week={week} computers={commas(computers)} at_risk={commas(at_risk)}"
+  })
+
+  listing(rows)
+}
+
+// A booked computer is at risk if its needs or their findings have since changed for the worse.
+fn is_at_risk(state: State, name: Name) -> Bool {
+  computer = state.computers.get(name) else panic("a booked computer can't be removed")
+  safety.first_unmet_need(state, computer) is not none
 }
 
 fn describe_left_out(left_out: LeftOut) -> Text {

@@ -3,6 +3,7 @@ import server/saved_state
 import server/store
 import ./names { Name, Names, Need }
 import ./rejection { Rejection }
+import ./weeks { Week }
 
 pub data Computer { needs: List<Need> }
 
@@ -29,6 +30,12 @@ pub CounterIndexes is store.Indexes<Name, Counter> {
   }
 }
 
+pub data BookingIndexes { week: store.Index<Week> }
+
+pub BookingIndexes is store.Indexes<Name, Week> {
+  fn add_keys(edit self, _computer: Name, week: Week) { @week.add(week) }
+}
+
 pub data State {
   computers: store.Table<Name, Computer> = store.Table(),
   // How many computers have each need. One that no computer has is left out.
@@ -37,6 +44,8 @@ pub data State {
   findings: store.Table<Need, Finding> = store.Table(),
   groups: store.Table<Name, Group, store.InMemory, GroupIndexes> = store.Table(),
   counters: store.Table<Name, Counter, store.InMemory, CounterIndexes> = store.Table(),
+  // The committed waves, as the week of each computer that's in one.
+  bookings: store.Table<Name, Week, store.InMemory, BookingIndexes> = store.Table(),
 }
 
 pub State is store.Tables
@@ -67,4 +76,14 @@ pub fn State.groups_of(self, computer: Name) -> List<Name> {
 
 pub fn State.counter_of(self, computer: Name) -> Name? {
   @counters.all_with_key(it => it.desk, computer).keys().first()
+}
+
+pub fn State.booked_in(self, week: Week) -> List<Name> {
+  @bookings.all_with_key(it => it.week, week).keys()
+}
+
+pub fn State.check_unbooked(self, computer: Name) {
+  if @bookings.get(computer) is some(week) {
+    fail Rejection(:booked, "{computer} is in the wave of {week}")
+  }
 }

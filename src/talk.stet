@@ -14,9 +14,10 @@ import ./protocol { Request }
 import ./readiness
 import ./rejection { Rejection }
 import ./reports
+import ./schedule
 import ./session { Session }
 import ./state { database, State }
-import ./weeks
+import ./weeks { Week }
 
 // A session ends with its connection, so a planner who has signed in gets time to think.
 const session_idle_timeout = 2h
@@ -76,7 +77,10 @@ fn sign_in(edit connection: listener.Connection, tokens: config.Tokens) -> Text?
 fn respond(edit session: Session, request: Request) -> Text {
   match request {
     :record(change) => {
-      database.change(rules.no_caller(), (state, _) => inventory.apply(edit state, change))
+      database.change(rules.no_caller(), (state, tx) => {
+        inventory.apply(edit state, change, time.date(tx.now))
+      })
+
       "OK"
     }
     :query(query) => study(state => reports.answer(state, session, query))
@@ -100,7 +104,23 @@ fn respond(edit session: Session, request: Request) -> Text {
 
       reports.list_draft(session.draft)
     }
+    :commit(week) => commit(edit session, week)
   }
+}
+
+fn commit(edit session: Session, week: Week?) -> Text {
+  waves = session.draft.waves.filter(wave => week is none or wave.week == week)
+  if waves.is_empty() { fail Rejection(:missing, "no such wave in the draft") }
+  database.change(rules.no_caller(), (state, tx) => {
+    schedule.commit(edit state, waves, time.date(tx.now))
+  })
+
+  for wave in waves {
+    Log.line("{session.planner} committed {wave.computers.size} computers for {wave.week}")
+    session.draft.waves.retain(other => other.week != wave.week)
+  }
+
+  "OK booked={waves.sum(wave => wave.computers.size)}"
 }
 
 // Runs long work on one snapshot of the State, while other connections are served.

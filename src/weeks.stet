@@ -11,6 +11,8 @@ pub fn consecutive(first: Week, count: Size) -> List<Week>? {
   found
 }
 
+pub fn is_over(week: Week, today: time.Date) -> Bool { time.days_between(week, today) >= 7 }
+
 pub fn check_not_over(week: Week, today: time.Date) {
-  if time.days_between(week, today) >= 7 { fail Rejection(:past, "the week of {week} is over") }
+  if is_over(week, today) { fail Rejection(:past, "the week of {week} is over") }
 }

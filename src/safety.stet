@@ -1,0 +1,48 @@
+// The checks that keep committed waves safe. They read only the saved State, so no session's
+// assumptions can reach them.
+import time
+import ./names { Name, Need }
+import ./rejection { Rejection }
+import ./state { Computer, Counter, Group, State }
+import ./weeks
+
+// The first of a computer's needs that hasn't been found compatible.
+pub fn first_unmet_need(state: State, computer: Computer) -> Need? {
+  computer.needs.first_where(need => state.finding(need) is not :compatible)
+}
+
+pub fn check_cleared(state: State, name: Name) {
+  if first_unmet_need(state, state.computer(name)) is some(need) {
+    fail Rejection(:not_ready, "{name} needs {need}, which is {state.finding(need).name}")
+  }
+}
+
+pub fn check_whole(state: State, name: Name, group: Group) {
+  week = state.bookings.get(group.members[0])
+  if group.members.any(member => state.bookings.get(member) != week) {
+    fail Rejection(:divided, "group {name} wouldn't move together")
+  }
+}
+
+// Weeks that are over don't count, or computers that once moved together could never share a
+// counter.
+pub fn check_staffed(state: State, name: Name, counter: Counter, today: time.Date) {
+  bookings = counter.desks.map(desk => state.bookings.get(desk))
+  for booking in bookings {
+    week = booking else continue
+    working = bookings.count(other => other != booking)
+    if working < counter.required and not weeks.is_over(week, today) {
+      fail Rejection(:understaffed, "counter {name} would be short in the week of {week}")
+    }
+  }
+}
+
+pub fn check_all_whole(state: State) {
+  for (name, group) in state.groups.all().to_list() { check_whole(state, name, group) }
+}
+
+pub fn check_all_staffed(state: State, today: time.Date) {
+  for (name, counter) in state.counters.all().to_list() {
+    check_staffed(state, name, counter, today)
+  }
+}

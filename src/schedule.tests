@@ -1,0 +1,118 @@
+import tasks
+import server/scenarios { day, move_clock }
+import ./helpers { record, record_computers, send, with_server }
+
+with scenarios
+
+fn plan(planner: Str, arguments: Str) {
+  expect send(planner, "PLAN {arguments}").starts_with("OK ")
+}
+
+test "a wave that rests on an assumed fix commits only once the fix is a finding" {
+  with_server(() => {
+    record(["COMPUTER a", "COMPUTER b app:tax", "ASSUME app:tax"])
+    plan("ann", "2030-01-07 2 1")
+    expect send("ann", "COMMIT ALL") == "ERR not_ready b needs app:tax, which is untested"
+    expect send("ann", "WAVES") == "OK 0"
+
+    expect send("ann", "COMMIT 2030-01-07") == "OK booked=1"
+    expect send("ann", "COMMIT 2030-01-07") == "ERR missing no such wave in the draft"
+    record(["FINDING app:tax incompatible"])
+    expect send("ann", "COMMIT ALL") == "ERR not_ready b needs app:tax, which is incompatible"
+    record(["FINDING app:tax compatible"])
+    expect send("ann", "COMMIT ALL") == "OK booked=1"
+    expect send("bo", "READY") == "OK 0"
+  })
+}
+
+test "a draft is checked against what has changed since" {
+  with_server(() => {
+    record_computers("a b c")
+    plan("ann", "2030-01-07 2 2")
+    (change, refusal) = each(
+      ("GROUP tax b c", "divided group tax wouldn't move together"),
+      ("COUNTER x 1 a b", "understaffed counter x would be short in the week of 2030-01-07"),
+      ("COMPUTER c device:pen", "not_ready c needs device:pen, which is untested"),
+      ("REMOVE COMPUTER c", "missing no computer c"),
+    )
+    expect send("bo", change) == "OK"
+    expect send("ann", "COMMIT ALL") == "ERR {refusal}"
+    expect send("ann", "WAVES") == "OK 0"
+  })
+}
+
+test "the inventory can't be edited so as to break a committed wave" {
+  with_server(() => {
+    record_computers("a b c")
+    plan("ann", "2030-01-07 1 2")
+    expect send("ann", "COMMIT ALL") == "OK booked=2"
+    expect send("bo", "GROUP tax b c") == "ERR divided group tax wouldn't move together"
+    expect send("bo", "REMOVE COMPUTER a") == "ERR booked a is in the wave of 2030-01-07"
+
+    move_clock(day * 6)
+    expect send("bo", "COUNTER x 1 a b").starts_with("ERR understaffed ")
+    plan("bo", "2030-01-07 1 3")
+    move_clock(day)
+    expect send("bo", "COUNTER x 1 a b") == "OK"
+    expect send("bo", "COMMIT ALL") == "ERR past the week of 2030-01-07 is over"
+  })
+}
+
+test "a plan leaves room for what's already committed" {
+  with_server(() => {
+    record_computers("a b d1 d2")
+    record(["COUNTER front 1 d1 d2"])
+    plan("ann", "2030-01-07 1 1")
+    expect send("ann", "COMMIT ALL") == "OK booked=1"
+    expect send("bo", "PLAN 2030-01-07 2 2") == """
+      OK 2
+      week=2030-01-07 basis=tested computers=a
+      week=2030-01-14 basis=tested computers=b,d2
+      """
+  })
+}
+
+test "a wave doesn't commit into a week that has filled up since it was drafted" {
+  with_server(() => {
+    record_computers("b")
+    plan("bo", "2030-01-07 1 1")
+    record_computers("a")
+    plan("ann", "2030-01-07 1 1")
+    expect send("ann", "COMMIT ALL") == "OK booked=1"
+    expect send("bo", "COMMIT ALL").starts_with("ERR full ")
+  })
+}
+
+test "bad news after a commit marks the computers that it puts at risk" {
+  with_server(() => {
+    record(["COMPUTER a app:tax", "COMPUTER b", "COMPUTER c", "FINDING app:tax compatible"])
+    plan("ann", "2030-01-14 1 3")
+    expect send("ann", "COMMIT ALL") == "OK booked=3"
+    record(["FINDING app:tax incompatible", "COMPUTER c app:new"])
+    expect send("bo", "WAVES") == "OK 1\nweek=2030-01-14 computers=a,b,c at_risk=a,c"
+  })
+}
+
+test "when two planners commit the same computer at once, it ends up in one wave" {
+  with_server(() => {
+    record_computers("a")
+    plan("ann", "2030-01-07 1 1")
+    plan("bo", "2030-01-14 1 1")
+    replies = simulate(only: [], () => tasks.map(["ann", "bo"], who => send(who, "COMMIT ALL")))
+
+    week = if replies[0].starts_with("OK") { "2030-01-07" } else { "2030-01-14" }
+    expect replies.sorted() == ["ERR booked a is in the wave of {week}", "OK booked=1"]
+    expect send("ann", "WAVES") == "OK 1\nweek={week} computers=a at_risk="
+  })
+}
+
+test "when a commit races with a group that it would divide, only one goes through" {
+  with_server(() => {
+    record_computers("a b")
+    plan("ann", "2030-01-07 1 1")
+    requests = [("ann", "COMMIT ALL"), ("bo", "GROUP tax a b")]
+    replies = simulate(only: [], () => tasks.map(requests, ((who, line)) => send(who, line)))
+    expect replies.count(reply => reply.starts_with("OK")) == 1
+    expect replies.has("ERR divided group tax wouldn't move together")
+  })
+}
