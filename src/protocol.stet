@@ -4,6 +4,7 @@ import ./inventory { Edit }
 import ./limits
 import ./names { Name, Names, Need }
 import ./rejection { Rejection }
+import ./schedule { Withdrawal }
 import ./state { Finding }
 import ./weeks { Week }
 
@@ -15,6 +16,7 @@ pub type Request =
   | reset
   | plan(calendar: List<Week>, max_size: Size)
   | commit(week: Week?)  // With none, the whole draft.
+  | withdraw(Withdrawal)
 
 pub type Query =
   | computer(Name)
@@ -71,6 +73,8 @@ pub fn parse(line: [u8]) -> Request {
     ["commit", "all"] => :commit(none)
     ["commit", week] => :commit(parse_week(week))
     ["waves"] => :query(:waves)
+    ["withdraw", "wave", week] => :withdraw(:wave(parse_week(week)))
+    ["withdraw", "computer", name] => :withdraw(:cluster(parse_name(name)))
     [command, ..] if usage(command) is some(form) => fail Rejection(:bad, "usage: {form}")
     else => fail Rejection(:unknown, "command")
   }
@@ -94,6 +98,7 @@ table usage(command: Str) -> Str? {
   "draft"    => "DRAFT"
   "commit"   => "COMMIT week|ALL"
   "waves"    => "WAVES"
+  "withdraw" => "WITHDRAW WAVE week, or WITHDRAW COMPUTER name"
   else       => none
 }
 

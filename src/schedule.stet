@@ -1,6 +1,7 @@
 // Changes to the committed waves. Each runs on a draft of the State, which is discarded if it
 // fails.
 import time
+import ./clusters
 import ./names { Name }
 import ./packing { Wave }
 import ./rejection { Rejection }
@@ -27,4 +28,23 @@ fn book(edit state: State, computer: Name, week: Week) {
   state.check_unbooked(computer)
   safety.check_cleared(state, computer)
   state.bookings.insert(computer, week)
+}
+
+// A whole wave, or one computer along with all that have to move with it.
+pub type Withdrawal = wave(Week) | cluster(computer: Name)
+
+// Takes computers out of their wave, so that they can be planned again, and returns them.
+pub fn withdraw(edit state: State, withdrawal: Withdrawal) -> List<Name> {
+  computers = match withdrawal {
+    :wave(week) => state.booked_in(week)
+    :cluster(computer) => clusters.cluster_of(state, computer).computers
+  }
+
+  if not computers.any(computer => state.bookings.has(computer)) {
+    fail Rejection(:missing, "nothing to withdraw")
+  }
+
+  for computer in computers { state.bookings.remove(computer) }
+  safety.check_all_whole(state) catch _ { panic("waves and clusters hold whole groups") }
+  computers
 }

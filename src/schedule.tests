@@ -116,3 +116,26 @@ test "when a commit races with a group that it would divide, only one goes throu
     expect replies.has("ERR divided group tax wouldn't move together")
   })
 }
+
+test "a computer is withdrawn with all that must move with it, and can be planned again" {
+  with_server(() => {
+    record_computers("a b c d e")
+    record(["GROUP pay a b", "GROUP tax b c"])
+    plan("ann", "2030-01-07 2 4")
+    expect send("ann", "COMMIT ALL") == "OK booked=5"
+
+    expect send("bo", "WITHDRAW COMPUTER c") == "OK withdrawn=3"
+    expect send("bo", "WITHDRAW WAVE 2030-01-14") == "OK withdrawn=1"
+    for again in ["COMPUTER a", "COMPUTER ghost", "WAVE 2030-01-14"] {
+      expect send("bo", "WITHDRAW {again}") == "ERR missing nothing to withdraw"
+    }
+
+    plan("bo", "2030-01-21 1 4")
+    expect send("bo", "COMMIT ALL") == "OK booked=4"
+    expect send("ann", "WAVES") == """
+      OK 2
+      week=2030-01-07 computers=d at_risk=
+      week=2030-01-21 computers=a,b,c,e at_risk=
+      """
+  })
+}

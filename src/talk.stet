@@ -14,7 +14,7 @@ import ./protocol { Request }
 import ./readiness
 import ./rejection { Rejection }
 import ./reports
-import ./schedule
+import ./schedule { Withdrawal }
 import ./session { Session }
 import ./state { database, State }
 import ./weeks { Week }
@@ -105,6 +105,7 @@ fn respond(edit session: Session, request: Request) -> Text {
       reports.list_draft(session.draft)
     }
     :commit(week) => commit(edit session, week)
+    :withdraw(withdrawal) => withdraw(session, withdrawal)
   }
 }
 
@@ -121,6 +122,14 @@ fn commit(edit session: Session, week: Week?) -> Text {
   }
 
   "OK booked={waves.sum(wave => wave.computers.size)}"
+}
+
+fn withdraw(session: Session, withdrawal: Withdrawal) -> Text {
+  computers =
+    database.change(rules.no_caller(), (state, _) => { schedule.withdraw(edit state, withdrawal) })
+
+  Log.line("{session.planner} withdrew {computers.size} computers, including {computers[0]}")
+  "OK withdrawn={computers.size}"
 }
 
 // Runs long work on one snapshot of the State, while other connections are served.
