@@ -1,0 +1,80 @@
+// Carries out requests. A write returns only once it's on disk, and a read sees only what's on
+// disk.
+import cores
+import time
+import server/listener
+import server/rules
+import ./inventory
+import ./packing
+import ./protocol { Request }
+import ./readiness
+import ./rejection { Rejection }
+import ./reports
+import ./schedule { Withdrawal }
+import ./session { Session }
+import ./state { database, State }
+import ./weeks { Week }
+
+pub fn respond(edit session: Session, request: Request) -> Text {
+  match request {
+    :record(change) => {
+      database.change(rules.no_caller(), (state, tx) => {
+        inventory.apply(edit state, change, time.date(tx.now))
+      })
+
+      "OK"
+    }
+    :query(query) => study(state => reports.answer(state, session, query))
+    :assume(fixes) => {
+      session.assume(database.state(), fixes)
+      "OK"
+    }
+    :retract(fixes) => {
+      session.retract(fixes)
+      "OK"
+    }
+    :reset => {
+      session.reset()
+      "OK"
+    }
+    :plan(calendar, max_size) => {
+      weeks.check_not_over(calendar[0], time.date(Clock.now()))
+      session.draft = study(state => {
+        packing.pack(state, readiness.ready_clusters(state, session.assumed), calendar, max_size)
+      })
+
+      reports.list_draft(session.draft)
+    }
+    :commit(week) => commit(edit session, week)
+    :withdraw(withdrawal) => withdraw(session, withdrawal)
+  }
+}
+
+fn commit(edit session: Session, week: Week?) -> Text {
+  waves = session.draft.waves.filter(wave => week is none or wave.week == week)
+  if waves.is_empty() { fail Rejection(:missing, "no such wave in the draft") }
+  database.change(rules.no_caller(), (state, tx) => {
+    schedule.commit(edit state, waves, time.date(tx.now))
+  })
+
+  for wave in waves {
+    Log.line("{session.planner} committed {wave.computers.size} computers for {wave.week}")
+    session.draft.waves.retain(other => other.week != wave.week)
+  }
+
+  "OK booked={waves.sum(wave => wave.computers.size)}"
+}
+
+fn withdraw(session: Session, withdrawal: Withdrawal) -> Text {
+  computers =
+    database.change(rules.no_caller(), (state, _) => { schedule.withdraw(edit state, withdrawal) })
+
+  Log.line("{session.planner} withdrew {computers.size} computers, including {computers[0]}")
+  "OK withdrawn={computers.size}"
+}
+
+// Runs long work on one snapshot of the State, while other connections are served.
+fn study<T: Copy + Owned, E: Copy>(work: pure fn(State) -> T fails E) -> T {
+  state = database.state()
+  cores.compute(() => work(state)) else fail listener.EndReason.aborted
+}
