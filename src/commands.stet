@@ -50,6 +50,20 @@ pub fn respond(edit session: Session, request: Request) -> Text {
   }
 }
 
+// Applies all of these edits, or none of them.
+pub fn load(lines: [List<u8>]) -> Text {
+  database.change(rules.no_caller(), (state, tx) => {
+    for index, line in lines {
+      if line.trim().is_empty() { continue }
+      inventory.apply(edit state, protocol.parse_edit(line), time.date(tx.now)) catch e {
+        fail Rejection(e.reason, "line {index + 1}: {e.detail}")
+      }
+    }
+  })
+
+  "OK"
+}
+
 fn commit(edit session: Session, week: Week?) -> Text {
   waves = session.draft.waves.filter(wave => week is none or wave.week == week)
   if waves.is_empty() { fail Rejection(:missing, "no such wave in the draft") }

@@ -4,6 +4,8 @@
 pub const max_name_size = 64
 pub const max_login_size = 1 << 10
 pub const max_line_size = 256 << 10
+pub const max_load_lines = 10_000
+pub const max_load_size = 4 << 20
 
 pub const max_computers = 20_000
 pub const max_needs_per_computer = 250

@@ -1,6 +1,6 @@
 // Connections, sign-in and restarts.
-import server/scenarios { power_loss, start, wait, write_bytes }
-import ./helpers { send, sign_in, with_server }
+import server/scenarios { close, power_loss, set_disk_fault, start, wait, write_bytes }
+import ./helpers { record, record_computers, send, sign_in, with_server }
 
 with scenarios
 
@@ -44,5 +44,53 @@ test "a session lasts through a lunch break" {
   with_server(() => {
     wait(90m)
     expect send("ann", "COMPUTER pc1") == "OK"
+  })
+}
+
+test "a load is applied whole or not at all" {
+  with_server(() => {
+    expect send("ann", "LOAD\nCOMPUTER a\n\nGROUP tax a b\nEND")
+      == "ERR missing line 3: no computer b"
+    for other in ["COMMIT ALL", "HELLO", "LOAD"] {
+      expect send("ann", "LOAD\nCOMPUTER a\n{other}\nEND")
+        == "ERR bad line 2: a load holds only edits to the inventory"
+    }
+
+    expect send("bo", "LOAD\nCOMPUTER a") == ""
+    close("bo")
+    expect send("ann", "LIST COMPUTERS") == "OK 0"
+
+    expect send("ann", "\r\nload\r\nCOMPUTER a\r\nCOMPUTER b\r\nGROUP tax a b\r\nend\r") == "OK"
+    expect send("ann", "SHOW GROUP tax") == "OK computers=a,b"
+  })
+}
+
+test "none of a load that's too large is run" {
+  with_server(() => {
+    lines = "COMPUTER a\n" + "\n".repeat(10_000) + "COMPUTER b\n"
+    expect send("ann", "LOAD\n{lines}END") == "ERR limit the request is too long"
+    expect send("bo", "LIST COMPUTERS") == "OK 0"
+  })
+}
+
+test "a write that can't be saved isn't confirmed or shown" {
+  with_server(() => {
+    set_disk_fault(:full)
+    expect send("ann", "COMPUTER a") == "ERR down the change may not have been saved"
+    expect send("bo", "LIST COMPUTERS") == "OK 0"
+  })
+}
+
+test "whatever fails, a commit is saved whole or not at all, and a confirmed one is kept" {
+  with_server(() => {
+    record_computers("a b c")
+    record(["GROUP tax a b"])
+    expect send("ann", "PLAN 2031-01-06 2 2").starts_with("OK 2")
+    reply = simulate(() => send("ann", "COMMIT ALL"))
+
+    sign_in("after")
+    waves = send("after", "WAVES")
+    whole = "OK 2\nweek=2031-01-06 computers=a,b at_risk=\nweek=2031-01-13 computers=c at_risk="
+    expect waves == whole or (waves == "OK 0" and not reply.starts_with("OK"))
   })
 }

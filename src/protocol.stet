@@ -38,6 +38,18 @@ pub fn parse_login(line: [u8]) -> Text? {
   if command.equals_no_case_ascii("login") { token } else { none }
 }
 
+pub fn begins_load(line: [u8]) -> Bool { line.trim().equals_no_case_ascii("load") }
+pub fn ends_load(line: [u8]) -> Bool { line.trim().equals_no_case_ascii("end") }
+
+// Parses one of the lines between LOAD and END.
+pub fn parse_edit(line: [u8]) -> Edit {
+  request = parse(line) catch Rejection { reason: :unknown, .. } { fail not_an_edit }
+  :record(change) = request else fail not_an_edit
+  change
+}
+
+const not_an_edit = Rejection(:bad, "a load holds only edits to the inventory")
+
 pub fn parse(line: [u8]) -> Request {
   text = line.utf8_lossy().lower_ascii()
   words = text.words().list()

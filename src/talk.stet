@@ -26,7 +26,8 @@ pub fn handle_connection(edit connection: listener.Connection, tokens: config.To
   loop {
     connection.mark_idle()  // A shutdown doesn't wait for a connection that is between requests.
     line = connection.read_line(limits.max_line_size)
-    reply = commands.respond(edit session, protocol.parse(line)) catch e {
+    if line.trim().is_empty() { continue }
+    reply = respond(edit connection, edit session, line) catch e {
       match e {
         Rejection(rejection) => {
           // The client may be speaking another protocol, so its later lines mustn't run.
@@ -42,6 +43,25 @@ pub fn handle_connection(edit connection: listener.Connection, tokens: config.To
     }
 
     connection.send("{reply}\n")
+  }
+}
+
+fn respond(edit connection: listener.Connection, edit session: Session, line: [u8]) -> Text {
+  if protocol.begins_load(line) { return commands.load(read_load(edit connection)) }
+  commands.respond(edit session, protocol.parse(line))
+}
+
+// A load that's too large ends the connection, so that the rest of it isn't run line by line.
+fn read_load(edit connection: listener.Connection) -> List<List<u8>> {
+  var lines = List<List<u8>>(), size = 0
+  loop {
+    line = connection.read_line(limits.max_line_size)
+    if protocol.ends_load(line) { return lines }
+    size += line.size
+    lines.push(line)
+    if lines.size > limits.max_load_lines or size > limits.max_load_size {
+      fail listener.EndReason.too_long
+    }
   }
 }
 
@@ -68,7 +88,7 @@ fn sign_in(edit connection: listener.Connection, tokens: config.Tokens) -> Text?
 pub fn send_goodbye(socket: net.Conn, reason: listener.EndReason) {
   match reason {
     :full => _ = Net.write(socket, "ERR busy try again later\n")
-    :too_long => _ = Net.write(socket, "ERR limit the line is too long\n")
+    :too_long => _ = Net.write(socket, "ERR limit the request is too long\n")
     :draining | :idle | :stopped(_) | :closed | :aborted => {}
   }
 }
