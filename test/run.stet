@@ -1,0 +1,93 @@
+// Migrates the most computers that the server allows, on the built program, and kills it at the end
+// to see that the waves were saved. PROGRAM is its path, and PORT is a free port.
+import exec
+import net
+import settings
+import server/listener
+
+const token: Literal = "a-token-for-this-test"
+const computer_count = 20_000
+const app_count = 500
+
+fn main() {
+  port = settings.port("PORT") else panic("PORT isn't set")
+  server = start_server(port)
+  with_session(port, client => {
+    load_office(edit client)
+    migrate(edit client)
+  })
+
+  _ = exec.stop(server, :kill, 10s)
+  restarted = start_server(port)
+  with_session(port, client => expect_rows(edit client, "WAVES", 40))
+  if exec.stop(restarted, :term, 10s) is not :exited(0) { panic("the server didn't stop cleanly") }
+}
+
+// Each computer has 20 applications and is in a group of five. A counter can spare one desk.
+fn load_office(edit client: listener.Connection) {
+  load(edit client, computer_count, i => {
+    apps = List.filled_by(20, j => "app:a{(i + 25 * j) % app_count}")
+    "COMPUTER pc{i} {apps.join(" ")}"
+  })
+
+  load(edit client, computer_count / 5, i => {
+    members = List.filled_by(5, j => "pc{5 * i + j}")
+    "GROUP g{i} {members.join(" ")}"
+  })
+
+  load(edit client, 100, i => {
+    desks = List.filled_by(10, j => "pc{50 * i + 5 * j}")
+    "COUNTER c{i} 9 {desks.join(" ")}"
+  })
+
+  load(edit client, app_count - 1, i => "FINDING app:a{i + 1} compatible")
+}
+
+// A fifth of the groups are waiting for app:a0.
+fn migrate(edit client: listener.Connection) {
+  expect_rows(edit client, "BLOCKERS", 1)
+  expect_reply(edit client, "ASSUME app:a0", "OK")
+  expect_rows(edit client, "READY NEW", 800)
+  expect_rows(edit client, "PLAN 2125-01-01 520 500", 40)
+  expect_reply(edit client, "COMMIT ALL", "ERR not_ready pc0 needs app:a0, which is untested")
+  expect_reply(edit client, "FINDING app:a0 compatible", "OK")
+  expect_reply(edit client, "COMMIT ALL", "OK booked={computer_count}")
+}
+
+fn start_server(port: net.Port) -> exec.Child {
+  program = Env.get("PROGRAM") else panic("PROGRAM isn't set")
+  command = exec.any_program(program, ["--listen", "127.0.0.1:{port}"])
+  tokens = exec.EnvVar { name: "TOKENS", value: "ann:{token}" }
+  :started(server) = exec.start(command, exec.Start { output: :pipe, settings: [tokens] })
+    else panic("the server didn't start")
+  if Exec.stream(server, :output)?.next() is none { panic("the server didn't start") }
+  server
+}
+
+fn with_session(port: net.Port, work: fn(edit listener.Connection) fails listener.EndReason) {
+  socket = net.connect("127.0.0.1", port)
+  var client = listener.wrap_outgoing(socket.id(), 60s)
+  expect_reply(edit client, "LOGIN {token}", "OK ann")
+  work(edit client)
+}
+
+fn load(edit client: listener.Connection, count: Size, line: fn(Int) -> Text) {
+  lines = List.filled_by(count, i => line(i))
+  for batch in lines.chunks(10_000) {
+    expect_reply(edit client, "LOAD\n{batch.join("\n")}\nEND", "OK")
+  }
+}
+
+fn expect_rows(edit client: listener.Connection, request: Str, count: Int) {
+  expect_reply(edit client, request, "OK {count}")
+  for _ in 0..count { _ = client.read_line(1 << 20) }
+}
+
+fn expect_reply(edit client: listener.Connection, request: Str, expected: Str) {
+  client.send("{request}\n")
+  reply = client.read_line(1 << 10).utf8_lossy()
+  if reply != expected {
+    Log.line("{request.first_bytes(40)} gave {reply}, and not {expected}")
+    panic("wrong reply")
+  }
+}
