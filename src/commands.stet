@@ -6,6 +6,7 @@ import server/listener
 import server/rules
 import ./inventory
 import ./packing
+import ./promises
 import ./protocol { Request }
 import ./readiness
 import ./rejection { Rejection }
@@ -53,7 +54,10 @@ pub fn respond(edit session: Session, request: Request) -> Text {
 // Applies all of these edits, or none of them.
 pub fn load(lines: [List<u8>]) -> Text {
   database.change(rules.no_caller(), (state, tx) => {
+    spec before = state
     for index, line in lines {
+      invariant if promises.all_desks_exist(before) { promises.all_desks_exist(state) }
+
       if line.trim().is_empty() { continue }
       inventory.apply(edit state, protocol.parse_edit(line), time.date(tx.now)) catch e {
         fail Rejection(e.reason, "line {index + 1}: {e.detail}")

@@ -2,6 +2,7 @@
 import time
 import ./limits
 import ./names { Name, Names, Need }
+import ./promises
 import ./rejection { check_limit, Rejection }
 import ./safety
 import ./state { Computer, Counter, Finding, Group, State }
@@ -17,6 +18,8 @@ pub type Edit =
   | remove_counter(Name)
 
 pub fn apply(edit state: State, change: Edit, today: time.Date) {
+  claim if succeeds and promises.all_desks_exist(old state) { promises.all_desks_exist(state) }
+
   match change {
     :computer(name, needs) => put_computer(edit state, name, needs)
     :finding(need, finding) => put_finding(edit state, need, finding)

@@ -2,6 +2,7 @@
 // assumptions can reach them.
 import time
 import ./names { Name, Need }
+import ./promises
 import ./rejection { Rejection }
 import ./state { Computer, Counter, Group, State }
 import ./weeks
@@ -12,12 +13,16 @@ pub fn first_unmet_need(state: State, computer: Computer) -> Need? {
 }
 
 pub fn check_cleared(state: State, name: Name) {
+  claim succeeds == promises.is_cleared(state, name)
+
   if first_unmet_need(state, state.computer(name)) is some(need) {
     fail Rejection(:not_ready, "{name} needs {need}, which is {state.finding(need).name}")
   }
 }
 
 pub fn check_whole(state: State, name: Name, group: Group) {
+  claim succeeds == promises.is_whole(state, group)
+
   week = state.bookings.get(group.members[0])
   if group.members.any(member => state.bookings.get(member) != week) {
     fail Rejection(:divided, "group {name} wouldn't move together")
@@ -27,6 +32,8 @@ pub fn check_whole(state: State, name: Name, group: Group) {
 // Weeks that are over don't count, or computers that once moved together could never share a
 // counter.
 pub fn check_staffed(state: State, name: Name, counter: Counter, today: time.Date) {
+  claim succeeds == promises.is_staffed(state, counter, today)
+
   bookings = counter.desks.map(desk => state.bookings.get(desk))
   for booking in bookings {
     week = booking else continue
@@ -38,10 +45,14 @@ pub fn check_staffed(state: State, name: Name, counter: Counter, today: time.Dat
 }
 
 pub fn check_all_whole(state: State) {
+  claim succeeds == promises.all_whole(state)
+
   for (name, group) in state.groups.all().to_list() { check_whole(state, name, group) }
 }
 
 pub fn check_all_staffed(state: State, today: time.Date) {
+  claim succeeds == promises.all_staffed(state, today)
+
   for (name, counter) in state.counters.all().to_list() {
     check_staffed(state, name, counter, today)
   }

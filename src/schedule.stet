@@ -4,6 +4,7 @@ import time
 import ./clusters
 import ./names { Name }
 import ./packing { Wave }
+import ./promises
 import ./rejection { Rejection }
 import ./safety
 import ./state { State }
@@ -12,9 +13,18 @@ import ./weeks { Week }
 // The waves may rest on assumptions, and anything may have changed since they were drafted, so
 // nothing about them is trusted. Each joins whatever is already committed for its week.
 pub fn commit(edit state: State, waves: [Wave], today: time.Date) {
+  claim promises.keeps_bookings(old state, state)
+
   for wave in waves {
+    invariant promises.keeps_bookings(old state, state)
+
     weeks.check_not_over(wave.week, today)
-    for computer in wave.computers { book(edit state, computer, wave.week) }
+    for computer in wave.computers {
+      invariant promises.keeps_bookings(old state, state)
+
+      book(edit state, computer, wave.week)
+    }
+
     if state.bookings.count_by(it => it.week, wave.week) > wave.max_size {
       fail Rejection(:full, "the week of {wave.week} would have over {wave.max_size} computers")
     }

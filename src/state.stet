@@ -1,7 +1,9 @@
 // The saved data, which all sessions share.
+import time
 import server/saved_state
 import server/store
 import ./names { Name, Names, Need }
+import ./promises
 import ./rejection { Rejection }
 import ./weeks { Week }
 
@@ -26,6 +28,10 @@ pub data CounterIndexes { desk: store.Index<Name> }
 
 pub CounterIndexes is store.Indexes<Name, Counter> {
   fn add_keys(edit self, _name: Name, counter: Counter) {
+    claim every key: Name {
+      @desk.has(key) == ((old @desk).has(key) or counter.desks.has(key))
+    }
+
     for desk in counter.desks { @desk.add_unique(desk) }
   }
 }
@@ -53,7 +59,16 @@ pub State is store.Tables
 pub const database = saved_state.Database<State>.new()
 
 pub State is saved_state.Stored {
-  fn rules(_before: State, _after: State, edit _tx: saved_state.Tx) {}
+  // These are proved of every change that the program can save.
+  fn rules(before: State, after: State, edit tx: saved_state.Tx) {
+    proved require promises.books_only_cleared(before, after)
+    proved require promises.moves_no_booking(before, after)
+    proved require if promises.all_whole(before) { promises.all_whole(after) }
+    proved require if promises.all_desks_exist(before) { promises.all_desks_exist(after) }
+    proved require if promises.all_staffed(before, time.date(tx.now)) {
+      promises.all_staffed(after, time.date(tx.now))
+    }
+  }
 }
 
 pub fn State.computer(self, name: Name) -> Computer {

@@ -1,0 +1,77 @@
+// The spec's rules, worded for proofs. These never run, and share no code with the checks in
+// safety.stet. `State.rules` has every saved change prove that it keeps them.
+import time
+import ./names { Name }
+import ./state { Counter, Group, State }
+import ./weeks { Week }
+
+pub spec fn is_cleared(state: State, name: Name) -> Bool {
+  state.computers.row(name) is some(computer)
+    and every need in computer.needs { state.findings.row(need) is some(:compatible) }
+}
+
+// A computer enters a wave only if all that it needs has been found compatible.
+pub spec fn books_only_cleared(before: State, after: State) -> Bool {
+  every name: Name {
+    if after.bookings.row(name) is not none
+        and after.bookings.row(name) != before.bookings.row(name) {
+      is_cleared(before, name)
+    }
+  }
+}
+
+// No wave takes a computer from another.
+pub spec fn moves_no_booking(before: State, after: State) -> Bool {
+  every name: Name {
+    if before.bookings.row(name) is some(was) and after.bookings.row(name) is some(now) {
+      now == was
+    }
+  }
+}
+
+// Every computer that was in a wave is still in it.
+pub spec fn keeps_bookings(before: State, after: State) -> Bool {
+  every name: Name {
+    if before.bookings.row(name) is some(week) { after.bookings.row(name) == some(week) }
+  }
+}
+
+pub spec fn is_whole(state: State, group: Group) -> Bool {
+  every one in group.members {
+    every other in group.members { state.bookings.row(one) == state.bookings.row(other) }
+  }
+}
+
+pub spec fn all_whole(state: State) -> Bool {
+  every name: Name {
+    if state.groups.row(name) is some(group) { is_whole(state, group) }
+  }
+}
+
+// The counter has enough working desks in every week whose Sunday is today or later.
+pub spec fn is_staffed(state: State, counter: Counter, today: time.Date) -> Bool {
+  every week: Week {
+    if week.day_number() + 6 >= today.day_number() {
+      counter.desks.count(desk => state.bookings.row(desk) != some(week)) >= counter.required
+    }
+  }
+}
+
+pub spec fn all_staffed(state: State, today: time.Date) -> Bool {
+  every name: Name {
+    if state.counters.row(name) is some(counter) { is_staffed(state, counter, today) }
+  }
+}
+
+// A desk that's counted as working is a computer in the inventory.
+pub spec fn all_desks_exist(state: State) -> Bool {
+  every name: Name {
+    if state.counters.row(name) is some(counter) {
+      every desk in counter.desks { state.computers.row(desk) is not none }
+    }
+  }
+}
+
+pub proof fn a_new_server_keeps_them(today: time.Date) {
+  claim all_whole(State {}) and all_staffed(State {}, today) and all_desks_exist(State {})
+}
