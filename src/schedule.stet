@@ -19,11 +19,7 @@ pub fn commit(edit state: State, waves: [Wave], today: time.Date) {
     invariant promises.keeps_bookings(old state, state)
 
     weeks.check_not_over(wave.week, today)
-    for computer in wave.computers {
-      invariant promises.keeps_bookings(old state, state)
-
-      book(edit state, computer, wave.week)
-    }
+    for computer in wave.computers { book(edit state, computer, wave.week) }
 
     if state.bookings.count_by(it => it.week, wave.week) > wave.max_size {
       fail Rejection(:full, "the week of {wave.week} would have over {wave.max_size} computers")
