@@ -87,3 +87,18 @@ test "what was recorded can be listed" with scenarios {
     expect send("bo", "LIST FINDINGS") == "OK 1\napp:tax=incompatible"
   })
 }
+
+test "a name, a computer and a counter may be as large as their limits, and no larger"
+    with scenarios {
+  with_server(() => {
+    needs = List.filled_by(250, i => "app:a{i}").join(" ")
+    desks = List.filled_by(200, i => "pc{i}")
+    long_name = "x".repeat(64)
+    record(["LOAD\nCOMPUTER {desks.join("\nCOMPUTER ")}\nEND"])
+    record(["COMPUTER {long_name} {needs}", "COUNTER front 1 {desks.join(" ")}"])
+
+    expect send("ann", "COMPUTER {long_name}x").starts_with("ERR bad ")
+    expect send("ann", "COMPUTER a {needs} app:extra").starts_with("ERR limit ")
+    expect send("ann", "COUNTER front 1 {desks.join(" ")} {long_name}").starts_with("ERR limit ")
+  })
+}

@@ -17,6 +17,7 @@ pub const options: listener.Options = listener.Options {
   request_read_timeout: 30s,
   shutdown_timeout: 4s,
   files_per_connection: 0,
+  memory_per_connection: 16 << 20,  // About what one query on the largest inventory takes.
 }
 
 pub fn handle_connection(edit connection: listener.Connection, tokens: config.Tokens) {
