@@ -12,6 +12,19 @@
 1. No wave is committed on the strength of an assumed fix, or of an application or peripheral that's untested or incompatible.
 2. Computers that must move together are never divided: they're all in the same wave, or none is in any.
 3. No computer is in two waves, and no commit takes a computer from another wave.
-4. Every counter has its required number of working desks in every week.
+4. Every counter has its required number of working desks in every week that isn't over.
 5. Nobody else sees my assumptions or my draft, or gets a different answer because of them.
 6. What the server has confirmed is never lost, and what it refused changes nothing.
+
+## Other rules
+- A plan gives each group the first week with room, so it may not use the fewest weeks. Tested groups go first, then those with counter desks, then the largest.
+- A drafted wave may mix tested and assumed groups, and then can't commit. To commit the tested ones, RESET and PLAN again.
+- A draft doesn't change when the assumptions or the inventory do.
+- A week has one wave, which later commits add to. The weekly size belongs to a plan, and counts what's already committed.
+- A wave may be planned or committed until its Sunday ends, in UTC.
+- Any wave may be withdrawn, even a current or past one. Its computers then count as working and not migrated.
+- A GROUP or COUNTER is refused if committed waves would divide it or leave it short. Weeks that are over don't count against a counter.
+- A computer is a desk at one counter at most, and can't be removed while it's in a group, at a counter or in a wave.
+- A computer with no needs is ready.
+- A fix can be assumed only for a need that some computer has.
+- Blockers that tie are ordered by `total`, and then by name.

@@ -1,3 +1,97 @@
 # Desktop migration wave drafts
 
-A TCP server that works out which office computers can migrate together, and packs them into weekly waves.
+A TCP server for planning an office's move to a new desktop system. Planners load the computers, the compatibility findings, the groups that must move together and the public counters. Each connection is a private session, in which a planner can assume fixes, see what they'd unblock, and draft weekly waves. A wave commits only on real findings.
+
+## Running it
+
+    stet build
+    TOKENS=ann:replace-with-a-random-token tmp/main --listen 127.0.0.1:7000 --data data
+
+TOKENS lists the planners, as `name:token,name:token`. Every planner may use every command. The connection isn't encrypted, so keep it on a trusted network or in a tunnel.
+
+Connect with a client such as `nc 127.0.0.1 7000`, and type what follows each `>`:
+
+    > LOGIN replace-with-a-random-token
+    OK ann
+    > LOAD
+    > COMPUTER desk1 app:mail device:scanner
+    > COMPUTER desk2 app:mail device:scanner
+    > COMPUTER tax1 app:mail app:levy
+    > COMPUTER tax2 app:mail
+    > COMPUTER maps1 app:gis
+    > GROUP tax tax1 tax2
+    > COUNTER permits 1 desk1 desk2
+    > FINDING app:mail compatible
+    > FINDING device:scanner compatible
+    > FINDING app:levy incompatible
+    > END
+    OK
+    > BLOCKERS
+    OK 2
+    need=app:levy finding=incompatible alone=2 total=2
+    need=app:gis finding=untested alone=1 total=1
+    > ASSUME app:levy
+    OK
+    > READY NEW
+    OK 1
+    basis=assumed groups=tax computers=tax1,tax2
+    > PLAN 2035-01-01 4 2
+    OK 3
+    week=2035-01-01 basis=tested computers=desk1
+    week=2035-01-08 basis=tested computers=desk2
+    week=2035-01-15 basis=assumed computers=tax1,tax2
+    > COMMIT ALL
+    ERR not_ready tax1 needs app:levy, which is incompatible
+    > COMMIT 2035-01-01
+    OK booked=1
+    > WAVES
+    OK 1
+    week=2035-01-01 computers=desk1 at_risk=
+
+## The protocol
+
+A request is a line of words, and the first has to be `LOGIN token`. Case matters only in the token. A name is made of `a-z 0-9 - _ . +`. A *need* is an application, `app:NAME`, or a peripheral, `device:NAME`. A week is the date of its Monday.
+
+The reply is `OK …` or `ERR reason detail`, and a listing is `OK n` followed by n rows.
+
+| The inventory, which is shared and saved | |
+|-|-|
+| `COMPUTER name [need...]` | Adds or replaces a computer. |
+| `FINDING need compatible\|incompatible\|untested` | Records a test's result. A need starts as untested. |
+| `GROUP name computer...` | Adds or replaces a group. Groups that overlap move as one. |
+| `COUNTER name required computer...` | Adds or replaces a counter, which needs `required` of these desks working. |
+| `REMOVE COMPUTER\|GROUP\|COUNTER name` | Removes one. |
+| `LOAD`, lines of the above, `END` | Applies all of the lines or none, with one reply. |
+| `SHOW COMPUTER\|GROUP\|COUNTER name` | Describes one. |
+| `LIST COMPUTERS\|GROUPS\|COUNTERS\|FINDINGS` | Lists them. |
+
+| The session, which is private and ends with the connection | |
+|-|-|
+| `ASSUME need...`, `RETRACT need...`, `ASSUMED` | Adds, removes or lists assumed fixes. |
+| `READY [NEW]` | Lists the ready groups and lone computers that are in no wave. With `NEW`, just those that the assumed fixes made ready. |
+| `BLOCKERS [count]` | Ranks the remaining blockers. `alone` is how many computers that one fix would make ready, and `total` also counts those that have other blockers. |
+| `PLAN first-week weeks computers-per-week` | Packs what's ready into a new draft, around what's already committed. A group that doesn't fit gets a row with `left_out=too_large`, `counter:NAME` or `no_room`. |
+| `DRAFT` | Lists what's still uncommitted of the draft. |
+| `RESET` | Forgets the assumed fixes and the draft. |
+
+| The committed waves, which are shared and saved | |
+|-|-|
+| `COMMIT week\|ALL` | Commits one wave of the draft, or all of them or none, checked against the inventory as it is now. |
+| `WAVES` | Lists them. `at_risk` has the computers with a need that isn't compatible now. |
+| `WITHDRAW WAVE week`, `WITHDRAW COMPUTER name` | Takes back a wave, or a computer and all that must move with it. |
+
+src/rejection.stet explains the reasons for a refusal, which changes nothing. There are three more: `denied` (not signed in), `busy` (try later) and `down` (a write that may or may not have been saved). The server closes the connection after those three, an unknown command or an overlong request, and after two silent hours.
+
+The limits are 20,000 computers, each with 250 needs and in 20 groups; 50,000 different needs, findings or assumed fixes; 20,000 groups; 200 desks at a counter; 520 weeks in a plan; 64 bytes in a name; 256 KiB in a line; and 10,000 lines or 4 MiB in a load. An inventory at those limits took 800 MB of memory, and under 2 seconds for any command.
+
+## What's proved, and what's tested
+
+These are proved of every change that the server can save (src/promises.stet), taking the store library on trust:
+- A computer enters a committed wave only if every need recorded for it has been found compatible.
+- A group's computers are all in the same committed wave, or none is in any.
+- No change takes a computer from one wave to another. It can't be in two, since one week is saved for each computer.
+- Every counter keeps its required number of working desks in each week that isn't over, and each desk is a computer in the inventory. That assumes that the clock isn't set back into an earlier week.
+
+Those rules hold because they're checked on every change that could break them, which is then refused. The proofs show that the checks are right and that nothing skips them.
+
+The rest is only tested: that requests are parsed and recorded as sent, that a safe commit goes through, that drafts keep the rules and leave out nothing that would fit, the weekly size, READY, BLOCKERS and the other listings, sign-in, the privacy of sessions, and that confirmed writes survive a crash. The tests compare the server with a plain model of the spec, and simulate races and disk failures.
