@@ -88,6 +88,90 @@ test "loads can be typed by hand, and only those that reach END are kept" {
   })
 }
 
+test "a load can trickle in over a slow link, in pieces that end partway through its lines" {
+  with_server(() => {
+    for piece in readme_load.join("\n").bytes.chunks(each(17, 25, 60)) {
+      send_unanswered("ann", piece.utf8_lossy())
+      wait(8s)
+    }
+
+    expect send("ann", "\nEND") == "OK"
+    expect listed_computers() == "desk1 desk2 maps1 tax1 tax2"
+  })
+}
+
+// Under two hours, with a second to spare for the test's own exchanges.
+type PauseSeconds = Int where 0 <= it < 2 * 60 * 60
+type Line = load_or_end | computer | assumption | mistake | blank
+
+test "a planner's pace never changes a reply, or what others see" (steps: [(PauseSeconds, Line)]) {
+  with_server(() => {
+    record(["COMPUTER first app:tax", "ASSUME app:tax"])
+    var expected = Conversation { saved: ["first"] }
+    for index, (seconds, line) in steps {
+      wait(Duration.from_seconds(seconds), jumps: 4)
+      request = line.request("pc{index}", expected.load is not none)
+      answer = expected.answer(line, "pc{index}")
+      reply = write_bytes("ann", "{request}\n", 100ms)
+      expect not reply.is_closed()
+      expect reply.bytes().utf8_lossy().words().first() == answer
+
+      close("bo")
+      helpers.sign_in("bo", "bo")
+      expect listed_computers("bo") == expected.saved.sorted().join(" ")
+    }
+
+    if expected.load is not none { _ = send("ann", "END") }
+    expect send("ann", "ASSUMED") == "OK 1\napp:tax"
+  })
+}
+
+fn Line.request(self, computer: Str, is_in_load: Bool) -> Text {
+  match self {
+    :load_or_end => if is_in_load { "END" } else { "LOAD" }
+    :computer => "COMPUTER {computer}"
+    :assumption => "ASSUME app:tax"
+    :mistake => "GROUP pay nobody"
+    :blank => ""
+  }
+}
+
+// A model of what one planner's lines do. It has no clock.
+type Conversation { saved: List<Text>, load: List<(Line, Text)>? = none }
+
+// Returns the first word of the line's reply, if it gets one.
+fn Conversation.answer(edit self, line: Line, computer: Text) -> Text? {
+  if edit @load is some(load) {
+    if line is :load_or_end { return @end_load(load) }
+    load.push((line, computer))
+    return none
+  }
+
+  match line {
+    :computer => {
+      @saved.push(computer)
+      "OK"
+    }
+    :assumption => "OK"
+    :mistake => "ERR"
+    :blank => none
+    :load_or_end => {
+      @load = []
+      none
+    }
+  }
+}
+
+fn Conversation.end_load(edit self, load: [(Line, Text)]) -> Text {
+  @load = none
+  if load.any(((line, _)) => line is :assumption | :mistake) { return "ERR" }
+  for (line, computer) in load {
+    if line is :computer { @saved.push(computer) }
+  }
+
+  "OK"
+}
+
 // Has Ann send lines that get no reply and leave her connected.
 fn type_lines(lines: [Str]) {
   for line in lines { send_unanswered("ann", "{line}\n") }
@@ -101,8 +185,8 @@ fn send_unanswered(connection: Str, text: Str) {
 
 fn is_closed(connection: Str) -> Bool { write_bytes(connection, "", 100ms).is_closed() }
 
-fn listed_computers() -> Text {
-  reply = send("ann", "LIST COMPUTERS")
+fn listed_computers(connection: Str = "ann") -> Text {
+  reply = send(connection, "LIST COMPUTERS")
   lines = reply.lines()
   expect lines.first() == "OK {lines.size - 1}"
   lines[1..].join(" ")
