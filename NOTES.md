@@ -15,6 +15,8 @@
 4. Every counter has its required number of working desks in every week that isn't over.
 5. Nobody else sees my assumptions or my draft, or gets a different answer because of them.
 6. What the server has confirmed is never lost, and what it refused changes nothing.
+7. A signed-in planner who sends each line whole, less than two hours after the one before, is never cut off for being slow to send.
+8. A load is applied whole at its END or not at all, and nobody sees any of it before then.
 
 ## Other rules
 - A plan gives each group the first week with room, so it may not use the fewest weeks. Tested groups go first, then those with counter desks, then the largest.

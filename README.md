@@ -61,7 +61,7 @@ The reply is `OK …` or `ERR reason detail`, and a listing is `OK n` followed b
 | `GROUP name computer...` | Adds or replaces a group. Groups that overlap move as one. |
 | `COUNTER name required computer...` | Adds or replaces a counter, which needs `required` of these desks working. |
 | `REMOVE COMPUTER\|GROUP\|COUNTER name` | Removes one. |
-| `LOAD`, lines of the above, `END` | Applies all of the lines or none, with one reply. |
+| `LOAD`, lines of the above, `END` | At `END`, applies all of the lines or none, with one reply. Until then nobody sees the load or waits for it, and if `END` never comes, nothing changes. |
 | `SHOW COMPUTER\|GROUP\|COUNTER name` | Describes one. |
 | `LIST COMPUTERS\|GROUPS\|COUNTERS\|FINDINGS` | Lists them. |
 

@@ -14,19 +14,21 @@ import ./session { Session }
 const session_idle_timeout = 2h
 
 pub const options: listener.Options = listener.Options {
-  request_read_timeout: 30s,
+  request_read_timeout: 30s,  // For one line, from its first byte.
   shutdown_timeout: 4s,
   files_per_connection: 0,
   memory_per_connection: 16 << 20,  // About what one query on the largest inventory takes.
 }
 
 pub fn handle_connection(edit connection: listener.Connection, tokens: config.Tokens) {
+  // Any other read would count a planner's pause against the time for the line before it.
+  claim never uses listener.Connection.read_line except [next_line]
+
   planner = sign_in(edit connection, tokens) else return
   var session = Session(planner)
   connection.idle_timeout = session_idle_timeout
   loop {
-    connection.mark_idle()  // A shutdown doesn't wait for a connection that is between requests.
-    line = connection.read_line(limits.max_line_size)
+    line = next_line(edit connection, limits.max_line_size)
     if line.trim().is_empty() { continue }
     reply = respond(edit connection, edit session, line) catch e {
       match e {
@@ -56,7 +58,7 @@ fn respond(edit connection: listener.Connection, edit session: Session, line: [u
 fn read_load(edit connection: listener.Connection) -> List<List<u8>> {
   var lines = List<List<u8>>(), size = 0
   loop {
-    line = connection.read_line(limits.max_line_size)
+    line = next_line(edit connection, limits.max_line_size)
     if protocol.ends_load(line) { return lines }
     size += line.size
     lines.push(line)
@@ -68,8 +70,7 @@ fn read_load(edit connection: listener.Connection) -> List<List<u8>> {
 
 // Reads the first line, and returns the planner's name if it has a good token.
 fn sign_in(edit connection: listener.Connection, tokens: config.Tokens) -> Text? {
-  connection.mark_idle()
-  token = protocol.parse_login(connection.read_line(limits.max_login_size)) else {
+  token = protocol.parse_login(next_line(edit connection, limits.max_login_size)) else {
     connection.send("ERR denied begin with LOGIN token\n")
     return none
   }
@@ -84,6 +85,13 @@ fn sign_in(edit connection: listener.Connection, tokens: config.Tokens) -> Text?
   }
 
   none
+}
+
+// To the listener, each line is a request of its own, even in a load. So the wait for a line has
+// the connection's idle timeout, and a shutdown ends it at once.
+fn next_line(edit connection: listener.Connection, max_size: Int) -> List<u8> {
+  connection.mark_idle()
+  connection.read_line(max_size)
 }
 
 pub fn send_goodbye(socket: net.Conn, reason: listener.EndReason) {
