@@ -80,9 +80,21 @@ The reply is `OK …` or `ERR reason detail`, and a listing is `OK n` followed b
 | `WAVES` | Lists them. `at_risk` has the computers with a need that isn't compatible now. |
 | `WITHDRAW WAVE week`, `WITHDRAW COMPUTER name` | Takes back a wave, or a computer and all that must move with it. |
 
-src/rejection.stet explains the reasons for a refusal, which changes nothing. There are three more: `denied` (not signed in), `busy` (try later) and `down` (a write that may or may not have been saved). The server closes the connection after those three, an unknown command or an overlong request, and after two silent hours.
+src/rejection.stet explains the reasons for a refusal, which changes nothing. There are three more: `denied` (not signed in), `busy` (try later) and `down` (a write that may or may not have been saved). The server closes the connection after those three, an unknown command or an overlong request.
 
-The limits are 20,000 computers, each with 250 needs and in 20 groups; 50,000 different needs, findings or assumed fixes; 20,000 groups; 200 desks at a counter; 520 weeks in a plan; 64 bytes in a name; 256 KiB in a line; and 10,000 lines or 4 MiB in a load. An inventory at those limits took 800 MB of memory, and under 2 seconds for any command.
+These time limits also end a connection. The last may give `busy`, and the others give no reply. A load as a whole has no time limit.
+
+| Time | Allowed for |
+|-|-|
+| 1 minute | Beginning the `LOGIN` line, after connecting. |
+| 2 hours | Silence once signed in, between commands or between the lines of a load. They start again with each line. |
+| 30 seconds | The rest of a line, once its first byte has arrived. So use a client that sends whole lines, as `nc` does. |
+| 1 minute | Reading none of a reply that the server is waiting to send. |
+| 10 seconds | The server's computing for one command without a pause. |
+| Under 4 seconds | Finishing a command that has arrived, once the server is told to stop. It doesn't wait for the next command, or for the next line of a load. |
+| Up to 5 seconds | Waiting to be let in while the server is overloaded, and again for sending `LOGIN` while it's full. |
+
+The other limits are 20,000 computers, each with 250 needs and in 20 groups; 50,000 different needs, findings or assumed fixes; 20,000 groups; 200 desks at a counter; 520 weeks in a plan; 64 bytes in a name; 256 KiB in a line; and 10,000 lines or 4 MiB in a load. An inventory at those limits took 800 MB of memory, and under 2 seconds for any command.
 
 ## What's proved, and what's tested
 
@@ -94,4 +106,4 @@ These are proved of every change that the server can save (src/promises.stet), t
 
 Those rules hold because they're checked on every change that could break them, which is then refused. The proofs show that the checks are right and that nothing skips them.
 
-The rest is only tested: that requests are parsed and recorded as sent, that a safe commit goes through, that drafts keep the rules and leave out nothing that would fit, the weekly size, READY, BLOCKERS and the other listings, sign-in, the privacy of sessions, and that confirmed writes survive a crash. The tests compare the server with a plain model of the spec, and simulate races and disk failures.
+The rest is only tested: that requests are parsed and recorded as sent, that a safe commit goes through, that drafts keep the rules and leave out nothing that would fit, the weekly size, READY, BLOCKERS and the other listings, sign-in, the privacy of sessions, that a load is applied only whole and at its `END`, the time limits on sending and stopping, and that confirmed writes survive a crash. The tests compare the server with a plain model of the spec, and simulate races and disk failures. The time limits on reading, computing and a full server are the listener library's defaults, and have no tests here.

@@ -1,5 +1,5 @@
 // How long a connection may take over what it sends.
-import server/scenarios { close, send_sigterm, start, wait, write_bytes }
+import server/scenarios { close, send_sigterm, set_disk_fault, start, wait, write_bytes }
 import ./helpers { record, send, with_server }
 
 with scenarios
@@ -97,6 +97,42 @@ test "a load can trickle in over a slow link, in pieces that end partway through
 
     expect send("ann", "\nEND") == "OK"
     expect listed_computers() == "desk1 desk2 maps1 tax1 tax2"
+  })
+}
+
+test "a silent connection is closed when README.md says, with no reply" {
+  with_server(() => {
+    (connection, last_sent, limit) = each(
+      ("stranger", "", 1m),
+      ("stranger", "LOG", 30s),
+      ("ann", "", 2h),
+      ("ann", "COMPUTER a", 30s),
+      ("ann", "LOAD\nCOMPUTER a\n", 2h),
+      ("ann", "LOAD\nCOMPUTER a\nEND", 30s),
+    )
+    send_unanswered(connection, last_sent)
+    wait(limit - 2s)
+    expect not is_closed(connection)
+
+    reply = write_bytes(connection, "", 4s)
+    expect reply.is_closed() and reply.bytes().is_empty()
+    helpers.sign_in("after")
+    expect listed_computers("after") == ""
+  })
+}
+
+test "a stopping server confirms a load that has ended, and drops one that's open" {
+  with_server(() => {
+    type_lines(["LOAD", "COMPUTER open"])
+    set_disk_fault(:slow(1s))
+    send_unanswered("bo", "LOAD\nCOMPUTER ended\nEND\n")
+    send_sigterm()
+    expect write_bytes("bo", "", 1s).bytes() == "OK\n"
+
+    set_disk_fault(:ok)
+    start([])
+    helpers.sign_in("after")
+    expect listed_computers("after") == "ended"
   })
 }
 
