@@ -1,12 +1,7 @@
 # Notes
 
 ## Open questions
-- **What happens to a committed wave when bad news arrives?** A finding may be reversed, or a computer may gain an untested application. The news is recorded, the wave stays, and its listing marks the computer as at risk until a planner withdraws it. Should the server withdraw it by itself?
-- **May groups overlap?** They may, and two groups with a computer in common move as one.
-- **How long is a desk out of service?** For the whole week of its wave, and in no other week.
-- **What is "newly ready"?** Ready with the session's assumed fixes, and not ready without them. It doesn't depend on what the session fetched before.
-- **Does a session outlive its connection?** No. Only the inventory and committed waves are saved.
-- **Did a past wave take place?** The server isn't told, so its computers stay in it until a planner takes them out. Until then a new computer can't join their groups.
+None.
 
 ## Rules that always hold
 1. No wave is committed on the strength of an assumed fix, or of an application or peripheral that's untested or incompatible.
@@ -19,6 +14,12 @@
 8. A load is applied whole at its END or not at all, and nobody sees any of it before then.
 
 ## Other rules
+- Bad news never withdraws a committed wave. If a finding is reversed or a computer gains an untested need, that's recorded, WAVES marks the computers at risk, and a planner decides.
+- Groups may overlap, and two groups with a computer in common move as one.
+- A desk is out of service for the whole week of its wave, and in no other week.
+- "Newly ready" means ready with the session's assumed fixes, and not ready without them. It doesn't depend on what the session fetched before.
+- A session doesn't outlive its connection. Only the inventory and committed waves are saved.
+- The server isn't told whether a past wave took place, so its computers stay in it until a planner takes them out. Until then a new computer can't join their groups.
 - A plan gives each group the first week with room, so it may not use the fewest weeks. Tested groups go first, then those with counter desks, then the largest.
 - A drafted wave may mix tested and assumed groups, and then can't commit. To commit the tested ones, RESET and PLAN again.
 - A draft doesn't change when the assumptions or the inventory do.
