@@ -56,7 +56,7 @@ pub fn load(lines: [List<u8>]) -> Text {
   database.change(rules.no_caller(), (state, tx) => {
     spec before = state
     for index, line in lines {
-      invariant if promises.all_desks_exist(before) { promises.all_desks_exist(state) }
+      invariant if promises.all_exist(before) { promises.all_exist(state) }
 
       if line.trim().is_empty() { continue }
       inventory.apply(edit state, protocol.parse_edit(line), time.date(tx.now)) catch e {

@@ -18,7 +18,7 @@ pub type Edit =
   | remove_counter(Name)
 
 pub fn apply(edit state: State, change: Edit, today: time.Date) {
-  claim if succeeds and promises.all_desks_exist(old state) { promises.all_desks_exist(state) }
+  claim if succeeds and promises.all_exist(old state) { promises.all_exist(state) }
 
   match change {
     :computer(name, needs) => put_computer(edit state, name, needs)
@@ -75,6 +75,8 @@ fn put_finding(edit state: State, need: Need, finding: Finding) {
 }
 
 fn put_group(edit state: State, name: Name, members: Names) {
+  claim if succeeds and promises.all_exist(old state) { promises.all_exist(state) }
+
   check_computers_exist(state, members)
   group = Group { members }
   safety.check_whole(state, name, group)
@@ -105,6 +107,8 @@ fn put_counter(edit state: State, name: Name, required: Size, desks: Names, toda
 }
 
 fn check_computers_exist(state: State, computers: [Name]) {
+  claim succeeds == promises.exist(state, computers)
+
   for name in computers {
     if not state.computers.has(name) { fail Rejection(:missing, "no computer {name}") }
   }

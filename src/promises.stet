@@ -63,15 +63,44 @@ pub spec fn all_staffed(state: State, today: time.Date) -> Bool {
   }
 }
 
+pub spec fn exist(state: State, computers: [Name]) -> Bool {
+  every name in computers { state.computers.row(name) is not none }
+}
+
 // A desk that's counted as working is a computer in the inventory.
 pub spec fn all_desks_exist(state: State) -> Bool {
   every name: Name {
-    if state.counters.row(name) is some(counter) {
-      every desk in counter.desks { state.computers.row(desk) is not none }
-    }
+    if state.counters.row(name) is some(counter) { exist(state, counter.desks) }
   }
 }
 
+pub spec fn all_members_exist(state: State) -> Bool {
+  every name: Name {
+    if state.groups.row(name) is some(group) { exist(state, group.members) }
+  }
+}
+
+pub spec fn all_booked_exist(state: State) -> Bool {
+  every name: Name {
+    if state.bookings.row(name) is not none { state.computers.row(name) is not none }
+  }
+}
+
+// Every computer that a counter, a group or a wave names is in the inventory.
+pub spec fn all_exist(state: State) -> Bool {
+  all_desks_exist(state) and all_members_exist(state) and all_booked_exist(state)
+}
+
 pub proof fn a_new_server_keeps_them(today: time.Date) {
-  claim all_whole(State {}) and all_staffed(State {}, today) and all_desks_exist(State {})
+  claim all_whole(State {}) and all_staffed(State {}, today) and all_exist(State {})
+}
+
+// Each change is proved for its own day, and this carries the rule on to the next change's.
+pub proof fn counters_stay_staffed_as_time_passes(
+  state: State,
+  today: time.Date,
+  later: time.Date,
+) {
+  require all_staffed(state, today) and today.day_number() <= later.day_number()
+  claim all_staffed(state, later)
 }

@@ -2,6 +2,7 @@
 import ./clusters { Cluster }
 import ./names { Need }
 import ./state { State }
+import ./promises
 
 // Why a cluster is ready: by the findings alone, or only with some assumed fix.
 pub type Basis = tested | assumed
@@ -37,10 +38,11 @@ pub fn ranked_blockers(state: State, assumed: Set<Need>) -> List<Blocker> {
 
 // The cluster's needs that haven't been found compatible.
 fn unmet_needs(state: State, cluster: Cluster) -> Set<Need> {
+  proved require if promises.all_exist(state) { promises.exist(state, cluster.computers) }
+
   var unmet = Set<Need>()
   for name in cluster.computers {
-    computer = state.computers.get(name) else panic("a group only has computers that exist")
-    for need in computer.needs {
+    for need in state.known_computer(name).needs {
       if state.finding(need) is not :compatible { unmet.add(need) }
     }
   }

@@ -73,8 +73,9 @@ fn list_waves(state: State) -> Text {
 
 // A booked computer is at risk if its needs or their findings have since changed for the worse.
 fn is_at_risk(state: State, name: Name) -> Bool {
-  computer = state.computers.get(name) else panic("a booked computer can't be removed")
-  safety.first_unmet_need(state, computer) is not none
+  proved require state.bookings.row(name) is not none
+
+  safety.first_unmet_need(state, state.known_computer(name)) is not none
 }
 
 fn describe_left_out(left_out: LeftOut) -> Text {

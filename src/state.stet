@@ -18,6 +18,10 @@ pub data GroupIndexes { member: store.Index<Name> }
 
 pub GroupIndexes is store.Indexes<Name, Group> {
   fn add_keys(edit self, _name: Name, group: Group) {
+    claim every key: Name {
+      @member.has(key) == ((old @member).has(key) or group.members.has(key))
+    }
+
     for member in group.members { @member.add(member) }
   }
 }
@@ -64,7 +68,7 @@ pub State is saved_state.Stored {
     proved require promises.books_only_cleared(before, after)
     proved require promises.moves_no_booking(before, after)
     proved require if promises.all_whole(before) { promises.all_whole(after) }
-    proved require if promises.all_desks_exist(before) { promises.all_desks_exist(after) }
+    proved require if promises.all_exist(before) { promises.all_exist(after) }
     proved require if promises.all_staffed(before, time.date(tx.now)) {
       promises.all_staffed(after, time.date(tx.now))
     }
@@ -73,6 +77,13 @@ pub State is saved_state.Stored {
 
 pub fn State.computer(self, name: Name) -> Computer {
   @computers.get(name) else fail Rejection(:missing, "no computer {name}")
+}
+
+// For a name that came from the State itself, and not from a request.
+pub fn State.known_computer(self, name: Name) -> Computer {
+  proved require if promises.all_exist(self) { @computers.row(name) is not none }
+
+  @computers.get(name) else panic("groups and waves only have computers that exist")
 }
 
 pub fn State.finding(self, need: Need) -> Finding { @findings.get(need) else :untested }
@@ -86,6 +97,10 @@ pub fn State.counter(self, name: Name) -> Counter {
 }
 
 pub fn State.groups_of(self, computer: Name) -> List<Name> {
+  claim every name: Name {
+    result.has(name) == (@groups.row(name) is some(group) and group.members.has(computer))
+  }
+
   @groups.all_with_key(it => it.member, computer).keys()
 }
 
@@ -94,6 +109,8 @@ pub fn State.counter_of(self, computer: Name) -> Name? {
 }
 
 pub fn State.booked_in(self, week: Week) -> List<Name> {
+  claim every name: Name { result.has(name) == (@bookings.row(name) == some(week)) }
+
   @bookings.all_with_key(it => it.week, week).keys()
 }
 
