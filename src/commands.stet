@@ -69,6 +69,16 @@ pub fn load(lines: [List<u8>]) -> Text {
 }
 
 fn commit(edit session: Session, week: Week?) -> Text {
+  spec drafted = (old session).draft.waves
+  claim before schedule.commit(_, chosen, _) {
+    (every wave in chosen { drafted.has(wave) and (week is none or week == wave.week) })
+      and every wave in drafted {
+        if week is none or week == wave.week { chosen.has(wave) }
+      }
+  }
+
+  claim if succeeds { schedule.commit returned _ }
+
   waves = session.draft.waves.filter(wave => week is none or wave.week == week)
   if waves.is_empty() { fail Rejection(:missing, "no such wave in the draft") }
   database.change(rules.no_caller(), (state, tx) => {

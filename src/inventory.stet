@@ -18,6 +18,8 @@ pub type Edit =
   | remove_counter(Name)
 
 pub fn apply(edit state: State, change: Edit, today: time.Date) {
+  // Not even bad news changes a committed wave.
+  claim identical(state.bookings, old state.bookings)
   claim if succeeds and promises.all_exist(old state) { promises.all_exist(state) }
 
   match change {

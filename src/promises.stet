@@ -2,6 +2,7 @@
 // safety.stet. `State.rules` has every saved change prove that it keeps them.
 import time
 import ./names { Name }
+import ./packing { Wave }
 import ./state { Counter, Group, State }
 import ./weeks { Week }
 
@@ -103,4 +104,57 @@ pub proof fn counters_stay_staffed_as_time_passes(
 ) {
   require all_staffed(state, today) and today.day_number() <= later.day_number()
   claim all_staffed(state, later)
+}
+
+// ## What a commit does
+
+pub spec fn keeps_inventory(before: State, after: State) -> Bool {
+  identical(after, State { ..before, bookings: after.bookings })
+}
+
+pub spec fn is_drafted(waves: [Wave], name: Name) -> Bool {
+  any wave in waves { wave.computers.has(name) }
+}
+
+// Each of the waves' computers was in no wave and is now in its own, and no other has changed.
+pub spec fn books_exactly(before: State, after: State, waves: [Wave]) -> Bool {
+  (every wave in waves {
+    every name in wave.computers {
+      before.bookings.row(name) is none and after.bookings.row(name) == some(wave.week)
+    }
+  })
+    and every name: Name {
+      is_drafted(waves, name) or after.bookings.row(name) == before.bookings.row(name)
+    }
+}
+
+pub spec fn wave_size(state: State, week: Week) -> Int {
+  state.bookings.rows_with(it => it.week, week).size()
+}
+
+// The week would be within its plan's size with this many more computers. The store counts only up
+// to 1 << 50.
+pub spec fn has_room(state: State, wave: Wave, more: Int) -> Bool {
+  min(wave_size(state, wave.week) + more, 1 << 50) <= wave.max_size
+}
+
+// The week isn't over and has room, and each computer is cleared, in no wave, and listed once.
+pub spec fn can_book(state: State, wave: Wave, today: time.Date) -> Bool {
+  wave.week.day_number() + 6 >= today.day_number()
+    and has_room(state, wave, wave.computers.size)
+    and every at, name in wave.computers {
+      is_cleared(state, name)
+        and state.bookings.row(name) is none
+        and not wave.computers[..at].has(name)
+    }
+}
+
+// No two of the waves have a week or a computer in common.
+pub spec fn are_apart(waves: [Wave]) -> Bool {
+  every i in 0..waves.size {
+    every j in 0..i {
+      waves[i].week != waves[j].week
+        and every name in waves[i].computers { not waves[j].computers.has(name) }
+    }
+  }
 }

@@ -14,26 +14,80 @@ import ./weeks { Week }
 // nothing about them is trusted. Each joins whatever is already committed for its week.
 pub fn commit(edit state: State, waves: [Wave], today: time.Date) {
   claim promises.keeps_bookings(old state, state)
+  claim promises.keeps_inventory(old state, state)
+  claim if succeeds { promises.books_exactly(old state, state, waves) }
+  claim if succeeds and promises.are_apart(waves) {
+    every wave in waves { promises.has_room(state, wave, 0) }
+  }
 
-  for wave in waves {
+  // Waves that could each be booked are refused only if they'd divide a group or leave a counter
+  // short.
+  spec can_book = promises.are_apart(waves)
+    and every wave in waves { promises.can_book(old state, wave, today) }
+  claim if can_book {
+    promises.books_exactly(old state, state, waves)
+      and succeeds == (promises.all_whole(state) and promises.all_staffed(state, today))
+  }
+
+  for done, wave in waves {
     invariant promises.keeps_bookings(old state, state)
-
-    weeks.check_not_over(wave.week, today)
-    for computer in wave.computers { book(edit state, computer, wave.week) }
-
-    if state.bookings.count_by(it => it.week, wave.week) > wave.max_size {
-      fail Rejection(:full, "the week of {wave.week} would have over {wave.max_size} computers")
+    invariant promises.keeps_inventory(old state, state)
+    invariant promises.books_exactly(old state, state, waves[..done])
+    invariant if promises.are_apart(waves) {
+      every i in 0..done { promises.has_room(state, waves[i], 0) }
     }
+
+    invariant if can_book {
+      every i in done..waves.size { promises.can_book(state, waves[i], today) }
+    }
+
+    book_wave(edit state, wave, today)
   }
 
   safety.check_all_whole(state)
   safety.check_all_staffed(state, today)
 }
 
+fn book_wave(edit state: State, wave: Wave, today: time.Date) {
+  claim if promises.can_book(old state, wave, today) { succeeds }
+  claim promises.keeps_bookings(old state, state)
+  claim promises.keeps_inventory(old state, state)
+  claim if succeeds {
+    has_added(old state, state, wave.computers, wave.week) and promises.has_room(state, wave, 0)
+  }
+
+  weeks.check_not_over(wave.week, today)
+  for done, computer in wave.computers {
+    invariant promises.keeps_inventory(old state, state)
+    invariant has_added(old state, state, wave.computers[..done], wave.week)
+
+    book(edit state, computer, wave.week)
+  }
+
+  if state.bookings.count_by(it => it.week, wave.week) > wave.max_size {
+    fail Rejection(:full, "the week of {wave.week} would have over {wave.max_size} computers")
+  }
+}
+
 fn book(edit state: State, computer: Name, week: Week) {
   state.check_unbooked(computer)
   safety.check_cleared(state, computer)
   state.bookings.insert(computer, week)
+}
+
+spec fn has_added(before: State, after: State, computers: [Name], week: Week) -> Bool {
+  has_booked_just_those = every name: Name {
+    if computers.has(name) {
+      before.bookings.row(name) is none and after.bookings.row(name) == some(week)
+    } else {
+      after.bookings.row(name) == before.bookings.row(name)
+    }
+  }
+
+  has_booked_just_those and every other: Week {
+    promises.wave_size(after, other) - promises.wave_size(before, other)
+      <= if other == week { computers.size } else { 0 }
+  }
 }
 
 // A whole wave, or one computer along with all that have to move with it.
