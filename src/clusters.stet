@@ -25,32 +25,73 @@ pub fn waiting(state: State) -> List<Cluster> {
 }
 
 pub fn cluster_of(state: State, computer: Name) -> Cluster {
-  spec is_known = promises.all_exist(state) and state.computers.row(computer) is not none
-  claim if is_known { promises.exist(state, result.computers) }
+  claim promises.is_cluster_of(state, computer, result.computers)
+  claim if promises.all_exist(state) and state.computers.row(computer) is not none {
+    promises.exist(state, result.computers)
+  }
 
   var to_visit: List<Name> = [computer]
   var computers = Set.of(to_visit), groups = Set<Name>()
   while to_visit.pop() is some(next) {
-    invariant if is_known {
-      every it in computers { state.computers.row(it) is not none }
-    }
+    invariant is_on_track(state, computer, computers, to_visit)
+    invariant every it in groups { has_members_of(state, computers, it) }
+    invariant every it in computers { to_visit.has(it) or has_groups_of(state, groups, it) }
 
-    for name in state.groups_of(next) {
-      invariant if is_known {
-        every it in computers { state.computers.row(it) is not none }
+    names = state.groups_of(next)
+    for done, name in names {
+      invariant is_on_track(state, computer, computers, to_visit)
+      invariant every it in groups { has_members_of(state, computers, it) }
+      invariant every it in computers {
+        it == next or to_visit.has(it) or has_groups_of(state, groups, it)
       }
+
+      invariant every it in names[..done] { groups.has(it) }
 
       if not groups.add(name) { continue }
       group = state.groups.get(name) else panic("an index only has rows that exist")
-      for member in group.members {
-        invariant if is_known {
-          every it in computers { state.computers.row(it) is not none }
-        }
-
-        if computers.add(member) { to_visit.push(member) }
-      }
+      prove every it in group.members { belongs(state, computer, it) }
+      add_new(edit computers, edit to_visit, group.members)
     }
   }
 
-  Cluster { computers: computers.keys().sorted(), groups: groups.keys().sorted() }
+  in_order = computers.keys().sorted()
+  prove every it: Name { in_order.has(it) == computers.has(it) }
+  prove promises.divides_no_group(state, in_order)
+  Cluster { computers: in_order, groups: groups.keys().sorted() }
+}
+
+fn add_new(edit found: Set<Name>, edit to_visit: List<Name>, members: [Name]) {
+  claim every it: Name { found.has(it) == ((old found).has(it) or members.has(it)) }
+  claim every it: Name {
+    to_visit.has(it) == ((old to_visit).has(it) or (members.has(it) and not (old found).has(it)))
+  }
+
+  for member in members {
+    if found.add(member) { to_visit.push(member) }
+  }
+}
+
+// ## The search's invariants
+
+spec fn is_on_track(state: State, start: Name, found: Set<Name>, to_visit: [Name]) -> Bool {
+  found.has(start)
+    and (every it in to_visit { found.has(it) })
+    and every it in found { belongs(state, start, it) }
+}
+
+spec fn belongs(state: State, start: Name, computer: Name) -> Bool {
+  promises.must_move_with(state, start, computer)
+    and if promises.all_exist(state) and computer != start {
+      state.computers.row(computer) is not none
+    }
+}
+
+spec fn has_members_of(state: State, computers: Set<Name>, name: Name) -> Bool {
+  state.groups.row(name) is some(group) and every it in group.members { computers.has(it) }
+}
+
+spec fn has_groups_of(state: State, groups: Set<Name>, computer: Name) -> Bool {
+  every name: Name {
+    if state.groups.row(name) is some(group) and group.members.has(computer) { groups.has(name) }
+  }
 }

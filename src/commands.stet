@@ -94,6 +94,9 @@ fn commit(edit session: Session, week: Week?) -> Text {
 }
 
 fn withdraw(session: Session, withdrawal: Withdrawal) -> Text {
+  claim before schedule.withdraw(_, chosen) { chosen == withdrawal }
+  claim if succeeds { schedule.withdraw returned _ }
+
   computers =
     database.change(rules.no_caller(), (state, _) => { schedule.withdraw(edit state, withdrawal) })
 

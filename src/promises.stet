@@ -158,3 +158,42 @@ pub spec fn are_apart(waves: [Wave]) -> Bool {
     }
   }
 }
+
+// ## What a withdrawal does
+
+// No group has members both among these computers and outside them.
+pub spec fn divides_no_group(state: State, computers: [Name]) -> Bool {
+  every name: Name {
+    if state.groups.row(name) is some(group) {
+      every one in group.members {
+        every other in group.members { computers.has(one) == computers.has(other) }
+      }
+    }
+  }
+}
+
+// There's no way to move `computer` without `other`, except by dividing a group.
+pub spec fn must_move_with(state: State, computer: Name, other: Name) -> Bool {
+  every moved: List<Name> {
+    if moved.has(computer) and divides_no_group(state, moved) { moved.has(other) }
+  }
+}
+
+// These are `computer`, all that must move with it, and no others.
+pub spec fn is_cluster_of(state: State, computer: Name, computers: [Name]) -> Bool {
+  computers.has(computer)
+    and divides_no_group(state, computers)
+    and every other in computers { must_move_with(state, computer, other) }
+}
+
+pub spec fn is_wave_of(state: State, week: Week, computers: [Name]) -> Bool {
+  every name: Name {
+    computers.has(name) == (state.bookings.row(name) == some(week))
+  }
+}
+
+pub spec fn frees_exactly(before: State, after: State, computers: [Name]) -> Bool {
+  every name: Name {
+    after.bookings.row(name) == if computers.has(name) { none } else { before.bookings.row(name) }
+  }
+}

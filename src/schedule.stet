@@ -95,6 +95,29 @@ pub type Withdrawal = wave(Week) | cluster(computer: Name)
 
 // Takes computers out of their wave, so that they can be planned again, and returns them.
 pub fn withdraw(edit state: State, withdrawal: Withdrawal) -> List<Name> {
+  claim promises.keeps_inventory(old state, state)
+  claim if succeeds { promises.frees_exactly(old state, state, result) }
+  claim if withdrawal is :wave(week) {
+    if succeeds {
+      promises.is_wave_of(old state, week, result)
+    } else {
+      promises.is_wave_of(old state, week, [])
+    }
+  }
+
+  claim if withdrawal is :cluster(computer) {
+    if succeeds {
+      promises.is_cluster_of(old state, computer, result)
+    } else {
+      (old state).bookings.row(computer) is none
+    }
+  }
+
+  // So the panic below can't happen.
+  claim before safety.check_all_whole(rest) {
+    if promises.all_whole(old state) { promises.all_whole(rest) }
+  }
+
   computers = match withdrawal {
     :wave(week) => state.booked_in(week)
     :cluster(computer) => clusters.cluster_of(state, computer).computers
@@ -104,7 +127,12 @@ pub fn withdraw(edit state: State, withdrawal: Withdrawal) -> List<Name> {
     fail Rejection(:missing, "nothing to withdraw")
   }
 
-  for computer in computers { state.bookings.remove(computer) }
+  for done, computer in computers {
+    invariant promises.frees_exactly(old state, state, computers[..done])
+
+    state.bookings.remove(computer)
+  }
+
   safety.check_all_whole(state) catch _ { panic("waves and clusters hold whole groups") }
   computers
 }

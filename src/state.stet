@@ -109,7 +109,7 @@ pub fn State.counter_of(self, computer: Name) -> Name? {
 }
 
 pub fn State.booked_in(self, week: Week) -> List<Name> {
-  claim every name: Name { result.has(name) == (@bookings.row(name) == some(week)) }
+  claim promises.is_wave_of(self, week, result)
 
   @bookings.all_with_key(it => it.week, week).keys()
 }
