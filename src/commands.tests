@@ -1,19 +1,21 @@
-// Two planners send random commands to the real server, and each reply is compared with the model.
-import random
+// Planners send random commands to the real server, and each reply is compared with the model.
 import server/scenarios
-import ./helpers { record, send, with_server }
-import ./model { Office }
+import ./dice { Dice }
+import ./helpers { send, with_server }
+import ./model { Edit, Office }
+import ./model_replies { Exchanges }
 
 test "the server agrees with the model" (seed: u64) with scenarios {
   with_server(() => {
-    var trial = Trial { rng: random.new(seed) }
+    var trial = Trial { dice: Dice(seed) }
     var planners = [Planner { name: "ann" }, Planner { name: "bo" }]
-    for computer in model.computers { trial.put_computer(computer) }
-    for _ in 0..40 { trial.step(edit planners[trial.rng.below(2)]) }
+    for change in trial.dice.inventory() { trial.record(planners[0], change) }
+    for _ in 0..60 { trial.step(edit planners[trial.dice.below(planners.size)]) }
+    planners[0].check(model_replies.about_inventory(trial.office))
   })
 }
 
-type Trial { rng: random.Rng, office: Office = Office {} }
+type Trial { dice: Dice, office: Office = Office {} }
 
 type Planner {
   name: Text,
@@ -23,87 +25,83 @@ type Planner {
 }
 
 fn Trial.step(edit self, edit planner: Planner) {
-  match @rng.below(12) {
-    0 => @put_computer(@one_of(model.computers))
-    1 | 2 => @put_finding()
-    3 => @put_group()
-    4 => @put_counter()
-    5 => @withdraw()
-    6 => @toggle_assumption(edit planner)
-    7 | 8 => @plan(edit planner)
+  match @dice.below(14) {
+    0..=5 => @record(planner, @dice.change())
+    6 => @load(planner)
+    7 => @withdraw(planner)
+    8 => @toggle_assumption(edit planner)
+    9 | 10 => @plan(edit planner)
     else => @commit_one(edit planner)
   }
 
-  @compare_reports(planner)
+  planner.check(model_replies.about_migration(@office, planner.assumed))
+  planner.check(model_replies.about_inventory(@office).filter(_ => @dice.below(12) == 0))
 }
 
-fn Trial.one_of(edit self, choices: [Text]) -> Text { choices[@rng.below(choices.size)] }
-
-fn Trial.some_of(edit self, choices: [Text], at_least: Int) -> List<Text> {
-  count = at_least + @rng.below(3)
-  Set.of(List.filled_by(count, _ => @one_of(choices))).keys()
+fn Planner.check(self, exchanges: Exchanges) {
+  for (request, reply) in exchanges { expect (request, send(@name, request)) == (request, reply) }
 }
 
-// Sends a request, which has to succeed exactly when `next` is allowed.
-fn Trial.attempt(edit self, who: Str, request: Str, next: Office, is_allowed: Bool = true) -> Bool {
-  was_accepted = send(who, request).starts_with("OK")
-  expect was_accepted == (is_allowed and next.obeys_rules())
-  if was_accepted { @office = next }
-  was_accepted
+// Sends a request, which has to be refused for one of `faults`, or accepted if there are none.
+fn Planner.attempt(self, request: Str, faults: [Text], confirmation: Str = "OK") -> Bool {
+  reply = send(@name, request)
+  if faults.is_empty() {
+    expect reply == confirmation
+  } else {
+    expect faults.any(fault => reply.starts_with("ERR {fault} "))
+  }
+
+  faults.is_empty()
 }
 
-fn Trial.put_computer(edit self, name: Text) {
-  needs = @some_of(model.needs, 0)
-  record(["COMPUTER {name} {needs.join(" ")}"])
-  @office.uses[name] = needs
+fn fault_if(is_broken: Bool, reason: Text) -> List<Text> {
+  if is_broken { [reason] } else { [] }
 }
 
-fn Trial.put_finding(edit self) {
-  need = @one_of(model.needs)
-  finding = @one_of(["compatible", "compatible", "compatible", "incompatible", "untested"])
-  record(["FINDING {need} {finding}"])
-  @office.compatible.retain(it => it != need)
-  if finding == "compatible" { @office.compatible.push(need) }
-}
-
-fn Trial.put_group(edit self) {
-  name = @one_of(["g1", "g2", "g3"])
-  members = @some_of(model.computers, 1)
+fn Trial.record(edit self, planner: Planner, change: Edit) {
   var next = copy @office
-  next.groups[name] = members
-  _ = @attempt("ann", "GROUP {name} {members.join(" ")}", next)
+  if planner.attempt(change.line(), next.apply(change)) { @office = next }
 }
 
-fn Trial.put_counter(edit self) {
-  name = @one_of(["front", "back"])
-  desks = @some_of(model.computers, 2)
-  required: Int = @rng.below(3)
-  var next = copy @office
-  next.counters[name] = (required, desks)
-  _ = @attempt("ann", "COUNTER {name} {required} {desks.join(" ")}", next)
+// A load is refused at the first line that would be refused by itself.
+fn Trial.load(edit self, planner: Planner) {
+  changes = List.filled_by(@dice.below(4), _ => @dice.change())
+  var next = copy @office, faults = List<Text>()
+  for index, change in changes {
+    if faults.is_empty() {
+      faults = next.apply(change).map(it => "{it} line {index + 1}:")
+    }
+  }
+
+  lines = changes.map(change => "{change.line()}\n").join("")
+  if planner.attempt("LOAD\n{lines}END", faults) { @office = next }
 }
 
-fn Trial.withdraw(edit self) {
-  computer = @one_of(model.computers)
-  var next = copy @office
-  next.bookings.retain(it => not @office.linked(computer).has(it.0))
-  _ = @attempt("ann", "WITHDRAW COMPUTER {computer}", next, next.bookings != @office.bookings)
+fn Trial.withdraw(edit self, planner: Planner) {
+  computer = @dice.computer()
+  freed = @office.linked(computer).filter(it => @office.week_of(it) is not none)
+  faults = fault_if(freed.is_empty(), "missing")
+  if planner.attempt("WITHDRAW COMPUTER {computer}", faults, "OK withdrawn={freed.size}") {
+    @office.bookings.retain(it => not freed.has(it.0))
+  }
 }
 
 fn Trial.toggle_assumption(edit self, edit planner: Planner) {
-  need = @one_of(model.needs)
+  need = @dice.one_of(model.needs)
   if planner.assumed.has(need) {
     expect send(planner.name, "RETRACT {need}") == "OK"
     planner.assumed.retain(it => it != need)
   } else {
     is_used = @office.uses.values().any(it => it.has(need))
-    if @attempt(planner.name, "ASSUME {need}", @office, is_used) { planner.assumed.push(need) }
+    if planner.attempt("ASSUME {need}", fault_if(not is_used, "missing")) {
+      planner.assumed.push(need)
+    }
   }
 }
 
 // Any draft will do that's safe, has only ready computers, and leaves out none that would fit.
 fn Trial.plan(edit self, edit planner: Planner) {
-  planner.max_size = 1 + @rng.below(3)
+  planner.max_size = 1 + @dice.below(3)
   rows = fetch(planner, "PLAN {model.weeks[0]} {model.weeks.size} {planner.max_size}")
   expect computers_in(rows) == @office.ready(planner.assumed)
 
@@ -126,35 +124,13 @@ fn Trial.plan(edit self, edit planner: Planner) {
 }
 
 fn Trial.commit_one(edit self, edit planner: Planner) {
-  @rng.shuffle(edit planner.draft)
-  (week, wave) = planner.draft.pop() else return
+  if planner.draft.is_empty() { return }
+  (week, wave) = planner.draft.remove(@dice.below(planner.draft.size))
   next = @office.with_wave(week, wave)
-  is_allowed = @office.blockers(wave, []).is_empty() and next.wave(week).size <= planner.max_size
-  _ = @attempt(planner.name, "COMMIT {week}", next, is_allowed)
-}
-
-fn Trial.compare_reports(self, planner: Planner) {
-  ready = @office.ready(planner.assumed)
-  expect computers_in(fetch(planner, "READY")) == ready
-  expect computers_in(fetch(planner, "READY NEW"))
-    == ready.filter(it => not @office.ready([]).has(it))
-
-  ranking = model.needs
-    .map(
-      need => (need, @office.held_alone(need, planner.assumed), @office.held(need, planner.assumed))
-    )
-    .filter(((_, _, total)) => total > 0)
-    .sorted_by(((_, alone, total)) => (-alone, -total))
-  blockers = fetch(planner, "BLOCKERS")
-  expect blockers.map(row => "{field(row, "need")} {field(row, "alone")} {field(row, "total")}")
-    == ranking.map(((need, alone, total)) => "{need} {alone} {total}")
-
-  waves = model.weeks.filter(week => not @office.wave(week).is_empty()).map(week => {
-    at_risk = @office.wave(week).filter(it => not @office.blockers([it], []).is_empty())
-    "week={week} computers={@office.wave(week).join(",")} at_risk={at_risk.join(",")}"
-  })
-
-  expect fetch(planner, "WAVES") == waves
+  faults = next.faults()
+    + fault_if(not @office.blockers(wave, []).is_empty(), "not_ready")
+    + fault_if(next.wave(week).size > planner.max_size, "full")
+  if planner.attempt("COMMIT {week}", faults, "OK booked={wave.size}") { @office = next }
 }
 
 // Returns the rows of a listing.

@@ -1,63 +1,131 @@
 // A slow, plain model of the spec, which shares no code with the server. A change is allowed
 // exactly when the office would still obey the rules afterward.
 
-pub const computers: List<Text> = ["a", "b", "c", "d", "e"]
-pub const needs: List<Text> = ["app:x", "app:y", "device:x"]
+// Each list is in order.
+pub const computers: List<Text> = ["a", "b", "c", "d", "e", "f", "g", "h", "i", "j", "k", "l"]
+pub const needs: List<Text> = ["app:x", "app:y", "device:x", "device:z"]
+pub const groups: List<Text> = ["g1", "g2", "g3", "g4", "g5"]
+pub const counters: List<Text> = ["back", "front", "side"]
 pub const weeks: List<Text> = ["2030-01-07", "2030-01-14"]
 
 pub data Office {
   uses: Map<Text, List<Text>> = Map(),
-  compatible: List<Text> = [],
+  findings: Map<Text, Text> = Map(),
   groups: Map<Text, List<Text>> = Map(),
   counters: Map<Text, (Int, List<Text>)> = Map(),
   bookings: List<(Text, Text)> = [],
 }
 
-pub fn Office.wave(self, week: Str) -> List<Text> {
-  computers.filter(computer => @bookings.any(it => it.0 == computer and it.1 == week))
+pub type Edit =
+  | computer(name: Text, uses: List<Text>)
+  | finding(need: Text, finding: Text)
+  | group(name: Text, members: List<Text>)
+  | counter(name: Text, required: Int, desks: List<Text>)
+  | remove_computer(Text)
+  | remove_group(Text)
+  | remove_counter(Text)
+
+pub fn Edit.line(self) -> Text {
+  match self {
+    :computer(name, used) => "COMPUTER {name} {used.join(" ")}"
+    :finding(need, finding) => "FINDING {need} {finding}"
+    :group(name, members) => "GROUP {name} {members.join(" ")}"
+    :counter(name, required, desks) => "COUNTER {name} {required} {desks.join(" ")}"
+    :remove_computer(name) => "REMOVE COMPUTER {name}"
+    :remove_group(name) => "REMOVE GROUP {name}"
+    :remove_counter(name) => "REMOVE COUNTER {name}"
+  }
 }
 
-pub fn Office.obeys_rules(self) -> Bool {
-  counters = @counters.values()
-  for computer in computers {
-    if @bookings.count(it => it.0 == computer) > 1 { return false }
-    if counters.count(((_, desks)) => desks.has(computer)) > 1 { return false }
+// Makes the edit regardless, and returns every reason for which it should have been refused.
+pub fn Office.apply(edit self, change: Edit) -> List<Text> {
+  match change {
+    :computer(name, used) => @uses[name] = used
+    :finding(need, finding) => @findings[need] = finding
+    :group(name, members) => @groups[name] = members.sorted()
+    :counter(name, required, desks) => @counters[name] = (required, desks.sorted())
+    :remove_computer(name) => if @uses.swap_remove(name) is none { return ["missing"] }
+    :remove_group(name) => if @groups.swap_remove(name) is none { return ["missing"] }
+    :remove_counter(name) => if @counters.swap_remove(name) is none { return ["missing"] }
   }
 
-  weeks.all(week => {
+  if change is :remove_computer(name) and not @obeys_rules() {
+    return if @week_of(name) is none { ["in_use"] } else { ["booked"] }
+  }
+
+  @faults()
+}
+
+pub fn Office.obeys_rules(self) -> Bool { @faults().is_empty() }
+
+// The rules that are broken, each as the reason that a refusal would give.
+pub fn Office.faults(self) -> List<Text> {
+  var faults = List<Text>()
+  booked: List<Text> = @bookings.map(it => it.0)
+  desks: List<Text> = @counters.values().flat_map(it => it.1)
+  members: List<Text> = @groups.values().flat_map(it => it)
+  if (booked + desks + members).any(it => not @uses.has(it)) { faults.push("missing") }
+  if Set.of(booked).size < booked.size { faults.push("booked") }
+  if Set.of(desks).size < desks.size { faults.push("in_use") }
+  for week in weeks {
     wave = @wave(week)
-    @groups.values()
-        .all(group => group.all(it => wave.has(it)) or not group.any(it => wave.has(it)))
-      and counters.all(((required, desks)) => desks.count(it => not wave.has(it)) >= required)
+    for _, group in @groups {
+      if 0 < group.count(it => wave.has(it)) < group.size { faults.push("divided") }
+    }
+
+    if not @short_counters(wave).is_empty() { faults.push("understaffed") }
+  }
+
+  faults
+}
+
+pub fn Office.short_counters(self, away: [Text]) -> List<Text> {
+  @counters.keys().filter(name => {
+    (required, desks) = @counters[name]
+    desks.count(it => not away.has(it)) < required
   })
+}
+
+pub fn Office.finding(self, need: Text) -> Text { @findings.get(need) else "untested" }
+
+pub fn Office.week_of(self, computer: Text) -> Text? {
+  @bookings.first_where(it => it.0 == computer).map(it => it.1)
+}
+
+pub fn Office.wave(self, week: Str) -> List<Text> {
+  @bookings.filter(it => it.1 == week).map(it => "{it.0}").sorted()
 }
 
 pub fn Office.with_wave(self, week: Text, wave: [Text]) -> Office {
   Office { ..self, bookings: @bookings + wave.map(computer => (computer, week)) }
 }
 
+pub fn Office.groups_of(self, some_computers: [Text]) -> List<Text> {
+  @groups.keys().filter(name => @groups[name].any(it => some_computers.has(it))).sorted()
+}
+
 // The computers that have to move with this one, including itself.
 pub fn Office.linked(self, computer: Text) -> List<Text> {
-  var found: List<Text> = [computer]
-  for _ in computers {
+  var found = Set<Text>.of([computer])
+  for _ in 0..@groups.size {
     for _, group in @groups {
       if group.any(it => found.has(it)) { found.extend(group) }
     }
   }
 
-  computers.filter(it => found.has(it))
+  found.keys().sorted()
 }
 
 pub fn Office.blockers(self, some_computers: [Text], assumed: [Text]) -> List<Text> {
   needs.filter(need => {
-    some_computers.any(it => @uses[it].has(need))
-      and not @compatible.has(need)
+    some_computers.any(it => @uses.get(it) is some(used) and used.has(need))
+      and @finding(need) != "compatible"
       and not assumed.has(need)
   })
 }
 
 fn Office.unbooked(self) -> List<Text> {
-  computers.filter(computer => not @bookings.any(it => it.0 == computer))
+  @uses.keys().filter(computer => @week_of(computer) is none).sorted()
 }
 
 pub fn Office.ready(self, assumed: [Text]) -> List<Text> {
