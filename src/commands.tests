@@ -1,16 +1,31 @@
 // Planners send random commands to the real server, and each reply is compared with the model.
-import server/scenarios
+import server/scenarios { close, day, kill, move_clock, power_loss, send_sigterm, start }
 import ./dice { Dice }
-import ./helpers { send, with_server }
+import ./helpers { send, send_unanswered, sign_in, with_server }
 import ./model { Edit, Office }
+import ./model_drafts { Draft }
 import ./model_replies { Exchanges }
 
 test "the server agrees with the model" (seed: u64) with scenarios {
   with_server(() => {
     var trial = Trial { dice: Dice(seed) }
-    var planners = [Planner { name: "ann" }, Planner { name: "bo" }]
+    sign_in("ann again")
+    var planners = [Planner("ann", "ann"), Planner("bo", "bo"), Planner("ann again", "ann")]
     for change in trial.dice.inventory() { trial.record(planners[0], change) }
-    for _ in 0..60 { trial.step(edit planners[trial.dice.below(planners.size)]) }
+    for _ in 0..120 {
+      match trial.dice.below(60) {
+        0 => {
+          trial.restart()
+          for edit planner in planners { planner.reconnect() }
+        }
+        1..=3 => trial.let_days_pass()
+        else => trial.step(edit planners[trial.dice.below(planners.size)])
+      }
+
+      trial.compare_reports(planners[trial.dice.below(planners.size)])
+    }
+
+    planners[0].reconnect()
     planners[0].check(model_replies.about_inventory(trial.office))
   })
 }
@@ -18,33 +33,73 @@ test "the server agrees with the model" (seed: u64) with scenarios {
 type Trial { dice: Dice, office: Office = Office {} }
 
 type Planner {
+  connection: Text,
   name: Text,
   assumed: List<Text> = [],
-  draft: List<(Text, List<Text>)> = [],
-  max_size: Int = 0,
+  draft: Draft = Draft {},
+  open_load: List<Edit>? = none,
+}
+
+fn Planner.new(connection: Text, name: Text) -> Planner { Planner { connection, name } }
+
+fn Planner.reconnect(edit self) {
+  close(@connection)
+  sign_in(@connection, @name)
+  self = Planner(@connection, @name)
+}
+
+fn Trial.restart(edit self) {
+  match @dice.below(3) {
+    0 => kill()
+    1 => power_loss()
+    else => send_sigterm()
+  }
+
+  start([])
+}
+
+fn Trial.let_days_pass(edit self) {
+  days = min(1 + @dice.below(7), 7 * model.weeks.size - 1 - @office.day)
+  move_clock(day * days)
+  @office.day += days
 }
 
 fn Trial.step(edit self, edit planner: Planner) {
-  match @dice.below(14) {
-    0..=5 => @record(planner, @dice.change())
-    6 => @load(planner)
-    7 => @withdraw(planner)
-    8 => @toggle_assumption(edit planner)
-    9 | 10 => @plan(edit planner)
-    else => @commit_one(edit planner)
+  if planner.open_load.take() is some(changes) {
+    if @dice.below(6) == 0 { planner.reconnect() } else { @end_load(planner, changes) }
+  } else {
+    match @dice.below(40) {
+      0..=12 => @record(planner, @dice.change())
+      13 | 14 => @begin_load(edit planner)
+      15..=18 => @withdraw(planner)
+      19..=21 => @assume(edit planner)
+      22 | 23 => @retract(edit planner)
+      24..=29 => @plan(edit planner)
+      30..=37 => @commit(edit planner)
+      38 => planner.reset()
+      else => planner.reconnect()
+    }
   }
 
+  @compare_reports(planner)
+}
+
+fn Trial.compare_reports(edit self, planner: Planner) {
+  if planner.open_load is not none { return }
+  planner.check([("DRAFT", model_replies.listing(planner.draft.rows))])
   planner.check(model_replies.about_migration(@office, planner.assumed))
   planner.check(model_replies.about_inventory(@office).filter(_ => @dice.below(12) == 0))
 }
 
 fn Planner.check(self, exchanges: Exchanges) {
-  for (request, reply) in exchanges { expect (request, send(@name, request)) == (request, reply) }
+  for (request, reply) in exchanges {
+    expect (request, send(@connection, request)) == (request, reply)
+  }
 }
 
 // Sends a request, which has to be refused for one of `faults`, or accepted if there are none.
 fn Planner.attempt(self, request: Str, faults: [Text], confirmation: Str = "OK") -> Bool {
-  reply = send(@name, request)
+  reply = send(@connection, request)
   if faults.is_empty() {
     expect reply == confirmation
   } else {
@@ -63,9 +118,15 @@ fn Trial.record(edit self, planner: Planner, change: Edit) {
   if planner.attempt(change.line(), next.apply(change)) { @office = next }
 }
 
-// A load is refused at the first line that would be refused by itself.
-fn Trial.load(edit self, planner: Planner) {
+// The other planners carry on while it's open.
+fn Trial.begin_load(edit self, edit planner: Planner) {
   changes = List.filled_by(@dice.below(4), _ => @dice.change())
+  send_unanswered(planner.connection, "LOAD\n" + changes.map(it => "{it.line()}\n").join(""))
+  planner.open_load = changes
+}
+
+// A load is refused at the first line that would be refused by itself.
+fn Trial.end_load(edit self, planner: Planner, changes: [Edit]) {
   var next = copy @office, faults = List<Text>()
   for index, change in changes {
     if faults.is_empty() {
@@ -73,75 +134,81 @@ fn Trial.load(edit self, planner: Planner) {
     }
   }
 
-  lines = changes.map(change => "{change.line()}\n").join("")
-  if planner.attempt("LOAD\n{lines}END", faults) { @office = next }
+  if planner.attempt("END", faults) { @office = next }
 }
 
 fn Trial.withdraw(edit self, planner: Planner) {
-  computer = @dice.computer()
-  freed = @office.linked(computer).filter(it => @office.week_of(it) is not none)
+  (week, computer) = (@dice.one_of(model.weeks), @dice.computer())
+  (target, freed) = if @dice.below(2) == 0 {
+    ("WAVE {week}", @office.wave(week))
+  } else {
+    ("COMPUTER {computer}", @office.linked(computer).filter(it => @office.week_of(it) is not none))
+  }
+
   faults = fault_if(freed.is_empty(), "missing")
-  if planner.attempt("WITHDRAW COMPUTER {computer}", faults, "OK withdrawn={freed.size}") {
+  if planner.attempt("WITHDRAW {target}", faults, "OK withdrawn={freed.size}") {
     @office.bookings.retain(it => not freed.has(it.0))
   }
 }
 
-fn Trial.toggle_assumption(edit self, edit planner: Planner) {
-  need = @dice.one_of(model.needs)
-  if planner.assumed.has(need) {
-    expect send(planner.name, "RETRACT {need}") == "OK"
-    planner.assumed.retain(it => it != need)
-  } else {
-    is_used = @office.uses.values().any(it => it.has(need))
-    if planner.attempt("ASSUME {need}", fault_if(not is_used, "missing")) {
-      planner.assumed.push(need)
-    }
+fn Trial.assume(edit self, edit planner: Planner) {
+  fixes = @dice.some_of(model.needs, 1)
+  are_used = fixes.all(fix => @office.uses.values().any(it => it.has(fix)))
+  if planner.attempt("ASSUME {fixes.join(" ")}", fault_if(not are_used, "missing")) {
+    for fix in fixes { planner.assumed.push_unique(fix) }
   }
 }
 
-// Any draft will do that's safe, has only ready computers, and leaves out none that would fit.
+fn Trial.retract(edit self, edit planner: Planner) {
+  fixes = @dice.some_of(model.needs + planner.assumed + planner.assumed, 1)
+  are_assumed = fixes.all(fix => planner.assumed.has(fix))
+  if planner.attempt("RETRACT {fixes.join(" ")}", fault_if(not are_assumed, "missing")) {
+    planner.assumed.retain(it => not fixes.has(it))
+  }
+}
+
+fn Planner.reset(edit self) {
+  expect send(@connection, "RESET") == "OK"
+  self = Planner(@connection, @name)
+}
+
+// Plans start near the present, so that they compete for weeks, and some start too late.
 fn Trial.plan(edit self, edit planner: Planner) {
-  planner.max_size = 1 + @dice.below(3)
-  rows = fetch(planner, "PLAN {model.weeks[0]} {model.weeks.size} {planner.max_size}")
-  expect computers_in(rows) == @office.ready(planner.assumed)
-
-  planner.draft.clear()
-  var drafted = copy @office
-  for row in rows.filter(it => it.starts_with("week=")) {
-    (week, wave) = (field(row, "week"), computers_in([row]))
-    drafted = drafted.with_wave(week, wave)
-    expect drafted.obeys_rules() and drafted.wave(week).size <= planner.max_size
-    expect (field(row, "basis") == "tested") == @office.blockers(wave, []).is_empty()
-    planner.draft.push((week, wave))
+  first = (@office.day / 7 + [-1, 0, 0, 0, 0, 1][@dice.below(6)]).clamp(0, model.weeks.size - 1)
+  calendar = model.weeks[first..].first_items(1 + @dice.below(4))
+  max_size = 1 + @dice.below(5)
+  request = "PLAN {calendar[0]} {calendar.size} {max_size}"
+  if @office.is_over(calendar[0]) {
+    expect not planner.attempt(request, ["past"])
+    return
   }
 
-  for computer in drafted.ready(planner.assumed) {
-    for week in model.weeks {
-      fuller = drafted.with_wave(week, drafted.linked(computer))
-      expect not fuller.obeys_rules() or fuller.wave(week).size > planner.max_size
+  reply = send(planner.connection, request)
+  planner.draft = Draft { calendar, max_size, rows: reply.lines()[1..].map(row => "{row}") }
+  expect reply == model_replies.listing(planner.draft.rows)
+  planner.draft.check(@office, planner.assumed)
+}
+
+// Chooses all of the draft, one of its weeks, or a week that may not be in it.
+fn Trial.commit(edit self, edit planner: Planner) {
+  if planner.draft.waves().is_empty() and @dice.below(4) > 0 { @plan(edit planner) }
+  drafted_weeks: List<Text> = planner.draft.waves().map(it => it.0)
+  choice = @dice.one_of(drafted_weeks + ["ALL", "ALL", @dice.one_of(model.weeks)])
+  waves = planner.draft.waves().filter(it => choice == "ALL" or it.0 == choice)
+
+  var next = copy @office, faults = fault_if(waves.is_empty(), "missing")
+  for (week, wave) in waves {
+    next = next.with_wave(week, wave)
+    faults += fault_if(@office.is_over(week), "past")
+    faults += fault_if(not @office.blockers(wave, []).is_empty(), "not_ready")
+    faults += fault_if(next.wave(week).size > planner.draft.max_size, "full")
+  }
+
+  confirmation = "OK booked={waves.sum(it => it.1.size)}"
+  if planner.attempt("COMMIT {choice}", faults + next.faults(), confirmation) {
+    @office = next
+    for (week, _) in waves {
+      planner.draft.rows.retain(row => not row.starts_with("week={week} "))
     }
   }
-}
-
-fn Trial.commit_one(edit self, edit planner: Planner) {
-  if planner.draft.is_empty() { return }
-  (week, wave) = planner.draft.remove(@dice.below(planner.draft.size))
-  next = @office.with_wave(week, wave)
-  faults = next.faults()
-    + fault_if(not @office.blockers(wave, []).is_empty(), "not_ready")
-    + fault_if(next.wave(week).size > planner.max_size, "full")
-  if planner.attempt("COMMIT {week}", faults, "OK booked={wave.size}") { @office = next }
-}
-
-// Returns the rows of a listing.
-fn fetch(planner: Planner, request: Str) -> List<Text> {
-  lines: List<Text> = send(planner.name, request).lines().map(line => "{line}")
-  expect lines[0] == "OK {lines.size - 1}"
-  lines[1..]
-}
-
-fn field(row: Str, key: Str) -> Text { row.words().filter_map(it => it.strip_prefix("{key}="))[0] }
-
-fn computers_in(rows: [Text]) -> List<Text> {
-  rows.flat_map(row => field(row, "computers").split(',').map(name => "{name}")).sorted()
 }

@@ -23,6 +23,12 @@ pub fn send(connection: Str, request: Str) -> Text {
   write_bytes(connection, "{request}\n", 10s).bytes().utf8_lossy().trim_end()
 }
 
+pub fn send_unanswered(connection: Str, text: Str) {
+  reply = write_bytes(connection, text, 100ms)
+  expect reply.bytes().is_empty()
+  expect not reply.is_closed()
+}
+
 // Has Ann send each of these requests, which have to succeed.
 pub fn record(edits: [Str]) {
   for line in edits { expect send("ann", line) == "OK" }

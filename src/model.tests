@@ -6,7 +6,10 @@ pub const computers: List<Text> = ["a", "b", "c", "d", "e", "f", "g", "h", "i", 
 pub const needs: List<Text> = ["app:x", "app:y", "device:x", "device:z"]
 pub const groups: List<Text> = ["g1", "g2", "g3", "g4", "g5"]
 pub const counters: List<Text> = ["back", "front", "side"]
-pub const weeks: List<Text> = ["2030-01-07", "2030-01-14"]
+
+pub const weeks: List<Text> = [
+  "2030-01-07", "2030-01-14", "2030-01-21", "2030-01-28", "2030-02-04", "2030-02-11",
+]
 
 pub data Office {
   uses: Map<Text, List<Text>> = Map(),
@@ -14,6 +17,7 @@ pub data Office {
   groups: Map<Text, List<Text>> = Map(),
   counters: Map<Text, (Int, List<Text>)> = Map(),
   bookings: List<(Text, Text)> = [],
+  day: Int = 0,  // Days since the first week's Monday.
 }
 
 pub type Edit =
@@ -73,11 +77,13 @@ pub fn Office.faults(self) -> List<Text> {
       if 0 < group.count(it => wave.has(it)) < group.size { faults.push("divided") }
     }
 
-    if not @short_counters(wave).is_empty() { faults.push("understaffed") }
+    if not @is_over(week) and not @short_counters(wave).is_empty() { faults.push("understaffed") }
   }
 
   faults
 }
+
+pub fn Office.is_over(self, week: Text) -> Bool { weeks[..@day / 7].has(week) }
 
 pub fn Office.short_counters(self, away: [Text]) -> List<Text> {
   @counters.keys().filter(name => {

@@ -50,10 +50,13 @@ fn computer(office: Office, name: Text) -> Text? {
 pub fn about_migration(office: Office, assumed: [Text]) -> Exchanges {
   ready = office.ready(assumed)
   really_ready = office.ready([])
+  ranking = blockers(office, assumed)
   [
+    ("ASSUMED", listing(assumed.sorted())),
     ("READY", list_ready(office, ready)),
     ("READY NEW", list_ready(office, ready.filter(it => not really_ready.has(it)))),
-    ("BLOCKERS", listing(blockers(office, assumed))),
+    ("BLOCKERS", listing(ranking)),
+    ("BLOCKERS 2", listing(ranking.first_items(2))),
     ("WAVES", list_waves(office)),
   ]
 }

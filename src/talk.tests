@@ -1,6 +1,6 @@
 // How long a connection may take over what it sends.
 import server/scenarios { close, send_sigterm, set_disk_fault, start, wait, write_bytes }
-import ./helpers { record, send, with_server }
+import ./helpers { record, send, send_unanswered, with_server }
 
 with scenarios
 
@@ -211,12 +211,6 @@ fn Conversation.end_load(edit self, load: [(Line, Text)]) -> Text {
 // Has Ann send lines that get no reply and leave her connected.
 fn type_lines(lines: [Str]) {
   for line in lines { send_unanswered("ann", "{line}\n") }
-}
-
-fn send_unanswered(connection: Str, text: Str) {
-  reply = write_bytes(connection, text, 100ms)
-  expect reply.bytes().is_empty()
-  expect not reply.is_closed()
 }
 
 fn is_closed(connection: Str) -> Bool { write_bytes(connection, "", 100ms).is_closed() }
