@@ -4,6 +4,7 @@ import cores
 import time
 import server/listener
 import server/rules
+import server/saved_state
 import ./inventory
 import ./packing
 import ./promises
@@ -16,7 +17,18 @@ import ./session { Session }
 import ./state { database, State }
 import ./weeks { Week }
 
-pub fn respond(edit session: Session, request: Request) -> Text {
+// With just these ports, sessions have nothing in common but the saved State.
+pub fn respond(edit session: Session, request: Request) -> Text
+    uses saved_state.Store, Clock, Log, Random, tasks {
+  // Nothing of a session reaches that State, except the waves that it commits.
+  claim before saved_state.Database.change(_, _, _) {
+    request is :record(_) | :commit(_) | :withdraw(_)
+  }
+
+  claim before inventory.apply(_, change, _) { request == :record(change) }
+  claim before commit(_, week) { request == :commit(week) }
+  claim before withdraw(_, withdrawal) { request == :withdraw(withdrawal) }
+
   match request {
     :record(change) => {
       database.change(rules.no_caller(), (state, tx) => {

@@ -4,6 +4,8 @@ import net
 import server/auth_throttle
 import server/config
 import server/listener
+import server/rate
+import server/saved_state
 import ./commands
 import ./limits
 import ./protocol
@@ -20,7 +22,9 @@ pub const options: listener.Options = listener.Options {
   memory_per_connection: 16 << 20,  // About what one query on the largest inventory takes.
 }
 
-pub fn handle_connection(edit connection: listener.Connection, tokens: config.Tokens) {
+// A port that's added to this list could let one session learn of another. `Rates` is for sign-in.
+pub fn handle_connection(edit connection: listener.Connection, tokens: config.Tokens)
+    uses network.io, rate.Rates, saved_state.Store, Clock, Log, Random, tasks {
   // Any other read would count a planner's pause against the time for the line before it.
   claim never uses listener.Connection.read_line except [next_line]
 
