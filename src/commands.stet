@@ -29,6 +29,16 @@ pub fn respond(edit session: Session, request: Request) -> Text
   claim before commit(_, week) { request == :commit(week) }
   claim before withdraw(_, withdrawal) { request == :withdraw(withdrawal) }
 
+  // A write is one change, which is saved if it's confirmed. A refusal changes nothing.
+  claim saved_state.Database.change.calls.size <= 1
+  claim if succeeds and request is :record(_) | :commit(_) | :withdraw(_) {
+    saved_state.Database.change returned _
+  }
+
+  claim if fails {
+    identical(session, old session) and not saved_state.Database.change returned _
+  }
+
   match request {
     :record(change) => {
       database.change(rules.no_caller(), (state, tx) => {
@@ -65,19 +75,31 @@ pub fn respond(edit session: Session, request: Request) -> Text
 
 // Applies all of these edits, or none of them.
 pub fn load(lines: [List<u8>]) -> Text {
-  database.change(rules.no_caller(), (state, tx) => {
-    spec before = state
-    for index, line in lines {
-      invariant if promises.all_exist(before) { promises.all_exist(state) }
+  claim saved_state.Database.change.calls.size <= 1
+  claim succeeds == (saved_state.Database.change returned _)
 
-      if line.trim().is_empty() { continue }
-      inventory.apply(edit state, protocol.parse_edit(line), time.date(tx.now)) catch e {
-        fail Rejection(e.reason, "line {index + 1}: {e.detail}")
-      }
-    }
+  database.change(rules.no_caller(), (state, tx) => {
+    apply_lines(edit state, lines, time.date(tx.now))
   })
 
   "OK"
+}
+
+fn apply_lines(edit state: State, lines: [List<u8>], today: time.Date) {
+  claim identical(state.bookings, old state.bookings)
+  claim if succeeds { inventory.apply never failed }
+  claim if succeeds {
+    inventory.apply.calls.size == lines.count(line => not line.trim().is_empty())
+  }
+
+  for index, line in lines {
+    invariant if promises.all_exist(old state) { promises.all_exist(state) }
+
+    if line.trim().is_empty() { continue }
+    inventory.apply(edit state, protocol.parse_edit(line), today) catch e {
+      fail Rejection(e.reason, "line {index + 1}: {e.detail}")
+    }
+  }
 }
 
 fn commit(edit session: Session, week: Week?) -> Text {

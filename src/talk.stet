@@ -27,6 +27,8 @@ pub fn handle_connection(edit connection: listener.Connection, tokens: config.To
     uses network.io, rate.Rates, saved_state.Store, Clock, Log, Random, tasks {
   // Any other read would count a planner's pause against the time for the line before it.
   claim never uses listener.Connection.read_line except [next_line]
+  claim before respond(_, _, _) { auth_throttle.verify_token_text returned :valid(_) }
+  claim never uses saved_state.Store except [respond]
 
   planner = sign_in(edit connection, tokens) else return
   var session = Session(planner)
@@ -60,6 +62,10 @@ fn respond(edit connection: listener.Connection, edit session: Session, line: [u
 
 // A load that's too large ends the connection, so that the rest of it isn't run line by line.
 fn read_load(edit connection: listener.Connection) -> List<List<u8>> {
+  // Nobody sees any of a load before its END.
+  claim never uses saved_state.Store
+  claim if succeeds { last protocol.ends_load returned true }
+
   var lines = List<List<u8>>(), size = 0
   loop {
     line = next_line(edit connection, limits.max_line_size)
