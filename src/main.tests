@@ -1,6 +1,6 @@
 // Connections, sign-in and restarts.
 import server/scenarios { close, power_loss, set_disk_fault, start, wait, write_bytes }
-import ./helpers { record, record_computers, send, sign_in, with_server }
+import ./helpers { record, record_computers, send, send_unanswered, sign_in, with_server }
 
 with scenarios
 
@@ -92,5 +92,41 @@ test "whatever fails, a commit is saved whole or not at all, and a confirmed one
     waves = send("after", "WAVES")
     whole = "OK 2\nweek=2031-01-06 computers=a,b at_risk=\nweek=2031-01-13 computers=c at_risk="
     expect waves == whole or (waves == "OK 0" and not reply.starts_with("OK"))
+  })
+}
+
+test "whatever fails, a load is saved whole or not at all, and a confirmed one is kept" {
+  with_server(() => {
+    record_computers("old")
+    reply = simulate(() => send("ann", "LOAD\nCOMPUTER a\nREMOVE COMPUTER old\nCOMPUTER b\nEND"))
+
+    sign_in("after")
+    computers = send("after", "LIST COMPUTERS")
+    expect computers == "OK 2\na\nb" or (computers == "OK 1\nold" and reply != "OK")
+  })
+}
+
+test "whatever fails, a withdrawal is saved whole or not at all, and a confirmed one is kept" {
+  with_server(() => {
+    record_computers("a b c")
+    record(["GROUP tax a b"])
+    expect send("ann", "PLAN 2031-01-06 1 3").starts_with("OK 1")
+    expect send("ann", "COMMIT ALL") == "OK booked=3"
+    reply = simulate(() => send("ann", "WITHDRAW COMPUTER a"))
+
+    sign_in("after")
+    waves = send("after", "WAVES")
+    expect waves == "OK 1\nweek=2031-01-06 computers=c at_risk="
+      or (waves == "OK 1\nweek=2031-01-06 computers=a,b,c at_risk=" and not reply.starts_with("OK"))
+  })
+}
+
+test "a load isn't confirmed or shown while it's still on its way to the disk" {
+  with_server(() => {
+    set_disk_fault(:slow(2s))
+    send_unanswered("ann", "LOAD\nCOMPUTER a\nCOMPUTER b\nEND\n")
+    expect send("bo", "LIST COMPUTERS") == "OK 0"
+    expect write_bytes("ann", "", 10s).bytes() == "OK\n"
+    expect send("bo", "LIST COMPUTERS") == "OK 2\na\nb"
   })
 }

@@ -117,6 +117,58 @@ test "when a commit races with a group that it would divide, only one goes throu
   })
 }
 
+test "when a commit races with an edit that rules it out, only one goes through" {
+  with_server(() => {
+    record_computers("a")
+    plan("ann", "2030-01-07 1 1")
+    short = "ERR understaffed counter x would be short in the week of 2030-01-07"
+    (change, if_commit_wins, if_edit_wins) = each(
+      (
+        "REMOVE COMPUTER a",
+        "ERR booked a is in the wave of 2030-01-07",
+        "ERR missing no computer a",
+      ),
+      ("COUNTER x 1 a", short, short),
+    )
+    requests = [("ann", "COMMIT ALL"), ("bo", change)]
+    replies = simulate(only: [], () => tasks.map(requests, ((who, line)) => send(who, line)))
+    if send("ann", "WAVES") == "OK 0" {
+      expect replies == [if_edit_wins, "OK"]
+    } else {
+      expect replies == ["OK booked=1", if_commit_wins]
+    }
+  })
+}
+
+test "when two planners each commit a desk at once, the counter keeps the one that it needs" {
+  with_server(() => {
+    record_computers("b")
+    plan("bo", "2030-01-07 1 2")
+    record(["COMPUTER a", "COMPUTER b app:tax", "COUNTER x 1 a b"])
+    plan("ann", "2030-01-07 1 2")
+    record(["FINDING app:tax compatible"])
+    replies = simulate(only: [], () => tasks.map(["ann", "bo"], who => send(who, "COMMIT ALL")))
+
+    desk = if replies[0].starts_with("OK") { "a" } else { "b" }
+    expect replies.sorted()
+      == ["ERR understaffed counter x would be short in the week of 2030-01-07", "OK booked=1"]
+    expect send("ann", "WAVES") == "OK 1\nweek=2030-01-07 computers={desk} at_risk="
+  })
+}
+
+test "a wave can be committed until its Sunday ends, and withdrawn even later" {
+  with_server(() => {
+    record_computers("a")
+    plan("ann", "2030-01-07 1 1")
+    plan("bo", "2030-01-07 1 1")
+    move_clock(day * 7 - 1m)
+    expect send("ann", "COMMIT ALL") == "OK booked=1"
+    move_clock(1m)
+    expect send("bo", "WITHDRAW WAVE 2030-01-07") == "OK withdrawn=1"
+    expect send("bo", "COMMIT ALL") == "ERR past the week of 2030-01-07 is over"
+  })
+}
+
 test "a computer is withdrawn with all that must move with it, and can be planned again" {
   with_server(() => {
     record_computers("a b c d e")
