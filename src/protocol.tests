@@ -4,3 +4,28 @@ test "whatever follows a command, a refusal is one printable line" (arguments: L
     expect rejection.reply().bytes.all(byte => byte is ' '..='~')
   }
 }
+
+test "a word that's missing, extra or misspelled is refused, and never guessed at" {
+  line = each(
+    "FINDING app:tax",
+    "FINDING app:tax compat",
+    "FINDING app:tax not compatible",
+    "FINDING app:tax compatible maybe",
+    "FINDING app: compatible",
+    "COMPUTER a app:tax,app:pay",
+    "GROUP tax",
+    "GROUP tax a,b",
+    "COUNTER front 1",
+    "COUNTER front a b",
+    "COUNTER front -1 a",
+    "REMOVE GROUP tax pay",
+    "PLAN 2030-01-07 521 1",
+    "PLAN 2030-01-07 1 0",
+    "COMMIT",
+    "COMMIT 2030-01-08",
+    "COMMIT ALL 2030-01-07",
+    "WITHDRAW WAVE",
+    "WITHDRAW COMPUTER a b",
+  )
+  expect parse(line) fails Rejection { reason: :bad, .. }
+}

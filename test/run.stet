@@ -1,5 +1,6 @@
 // Migrates the most computers that the server allows, on the built program, and kills it at the end
-// to see that the waves were saved. PROGRAM is its path, and PORT is a free port.
+// to see that the waves were saved. Then it fills the other quotas. PROGRAM is its path, and PORT
+// is a free port.
 import exec
 import net
 import settings
@@ -20,6 +21,9 @@ fn main() {
   _ = exec.stop(server, :kill, 10s)
   restarted = start_server(port)
   with_session(port, client => expect_rows(edit client, "WAVES", 40))
+  with_session(port, client => fill_quotas(edit client))
+  with_session(port, client => send_longest_line(edit client))
+  with_session(port, client => send_largest_load(edit client))
   if exec.stop(restarted, :term, 10s) is not :exited(0) { panic("the server didn't stop cleanly") }
 }
 
@@ -52,6 +56,40 @@ fn migrate(edit client: listener.Connection) {
   expect_reply(edit client, "COMMIT ALL", "ERR not_ready pc0 needs app:a0, which is untested")
   expect_reply(edit client, "FINDING app:a0 compatible", "OK")
   expect_reply(edit client, "COMMIT ALL", "OK booked={computer_count}")
+}
+
+fn fill_quotas(edit client: listener.Connection) {
+  expect_reply(edit client, "COMPUTER extra", "ERR limit at most 20000 computers")
+
+  load(edit client, 20_000, i => "GROUP g{i} pc{i}")
+  expect_reply(edit client, "GROUP extra pc0", "ERR limit at most 20000 groups")
+
+  load(edit client, 50_000, i => "FINDING app:a{i} compatible")
+  expect_reply(edit client, "FINDING app:extra compatible", "ERR limit at most 50000 findings")
+
+  for i in 0..200 {
+    apps = List.filled_by(250, j => "app:a{250 * i + j}").join(" ")
+    expect_reply(edit client, "COMPUTER pc{i} {apps}", "OK")
+    expect_reply(edit client, "ASSUME {apps}", "OK")
+  }
+
+  expect_reply(edit client, "COMPUTER pc199 app:extra", "OK")
+  expect_reply(edit client, "ASSUME app:a0", "OK")
+  expect_reply(edit client, "ASSUME app:extra", "ERR limit at most 50000 assumed fixes")
+  expect_rows(edit client, "ASSUMED", 50_000)
+}
+
+fn longest_line() -> Text { "COMPUTER pc0".pad_end(256 << 10) }
+
+fn send_longest_line(edit client: listener.Connection) {
+  expect_reply(edit client, longest_line(), "OK")
+  expect_reply(edit client, "{longest_line()} ", "ERR limit the request is too long")
+}
+
+fn send_largest_load(edit client: listener.Connection) {
+  lines = "{longest_line()}\n".repeat(16)
+  expect_reply(edit client, "LOAD\n{lines}END", "OK")
+  expect_reply(edit client, "LOAD\n{lines} ", "ERR limit the request is too long")
 }
 
 fn start_server(port: net.Port) -> exec.Child {
