@@ -31,3 +31,13 @@ test "fixes are assumed and retracted all together or not at all" {
     expect send("ann", "ASSUMED") == "OK 0"
   })
 }
+
+test "a fix can be assumed only while some computer has the need" {
+  with_server(() => {
+    drop_needs = each("REMOVE COMPUTER", "COMPUTER")
+    record(["COMPUTER a app:tax", "COMPUTER b app:tax", "{drop_needs} a", "ASSUME app:tax"])
+    record(["{drop_needs} b"])
+    expect send("bo", "ASSUME app:tax") == "ERR missing no computer needs app:tax"
+    expect send("ann", "ASSUMED") == "OK 1\napp:tax"
+  })
+}
