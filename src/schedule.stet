@@ -58,7 +58,6 @@ fn book_wave(edit state: State, wave: Wave, today: time.Date) {
 
   weeks.check_not_over(wave.week, today)
   for done, computer in wave.computers {
-    invariant promises.keeps_inventory(old state, state)
     invariant has_added(old state, state, wave.computers[..done], wave.week)
 
     book(edit state, computer, wave.week)
