@@ -94,16 +94,40 @@ These time limits also end a connection. The last may give `busy`, and the other
 | Under 4 seconds | Finishing a command that has arrived, once the server is told to stop. It doesn't wait for the next command, or for the next line of a load. |
 | Up to 5 seconds | Waiting to be let in while the server is overloaded, and again for sending `LOGIN` while it's full. |
 
-The other limits are 20,000 computers, each with 250 needs and in 20 groups; 50,000 different needs, findings or assumed fixes; 20,000 groups; 200 desks at a counter; 520 weeks in a plan; 64 bytes in a name; 256 KiB in a line; and 10,000 lines or 4 MiB in a load. An inventory at those limits took 800 MB of memory, and under 2 seconds for any command.
+The other limits are 20,000 computers, each with 250 needs and in 20 groups; 50,000 different needs, findings or assumed fixes; 20,000 groups; 200 desks at a counter; 520 weeks in a plan; 64 bytes in a name; 256 KiB in a line; and 10,000 lines or 4 MiB in a load. An inventory at those limits took 800 MB of memory, and under 2 seconds for any one-line command. A 4 MiB load of groups with 20,000 computers each took 7 seconds, and other writes wait while a load is applied.
 
 ## What's proved, and what's tested
 
-These are proved of every change that the server can save (src/promises.stet), taking the store library on trust:
+The proofs take the store library on trust: that it keeps rows and indexes as it says, and saves a change whole or not at all. src/promises.stet defines their terms.
+
+### Proved of every change that the server can save
 - A computer enters a committed wave only if every need recorded for it has been found compatible.
 - A group's computers are all in the same committed wave, or none is in any.
 - No change takes a computer from one wave to another. It can't be in two, since one week is saved for each computer.
-- Every counter keeps its required number of working desks in each week that isn't over, and each desk is a computer in the inventory. That assumes that the clock isn't set back into an earlier week.
+- Every counter keeps its required number of working desks in each week that isn't over. That assumes that the clock isn't set back into an earlier week.
+- Every computer in a wave, in a group or at a counter is in the inventory. So READY, BLOCKERS, PLAN and WAVES never look up one that's missing.
 
-Those rules hold because they're checked on every change that could break them, which is then refused. The proofs show that the checks are right and that nothing skips them.
+Those rules hold because they're checked on every change that could break them, which is then refused. The proofs (src/state.stet) show that the checks are right and that nothing skips them.
 
-The rest is only tested: that requests are parsed and recorded as sent, that a safe commit goes through, that drafts keep the rules and leave out nothing that would fit, the weekly size, READY, BLOCKERS and the other listings, sign-in, the privacy of sessions, that a load is applied only whole and at its `END`, the time limits on sending and stopping, and that confirmed writes survive a crash. The tests compare the server with a plain model of the spec, and simulate races and disk failures. The time limits on reading, computing and a full server are the listener library's defaults, and have no tests here.
+### Proved of the commands
+Each of these starts from a request that has been parsed, and stops before its reply is worded.
+
+| Proved | Where the proof stops, and tests take over |
+|-|-|
+| A commit books every computer of the chosen waves in its wave's week. It books or frees no other, and leaves the inventory alone. | What PLAN put in the draft, and what a commit leaves of it. |
+| A commit keeps each week within its plan's size. The checks refuse waves only if a week is over or full, a computer is missing, booked or not ready, or a group would be divided or a counter short. | Both assume that the draft has no week or computer twice. That a week that's over is refused is only tested. |
+| A withdrawal frees exactly the named wave, or the named computer and all that must move with it, and leaves the inventory alone. It's refused only if that wave is empty, or that computer is in none. | The count in its reply. |
+| No edit of the inventory changes a committed wave. | That an edit is recorded as it was sent, and that a valid one is accepted. |
+| Only edits, loads, COMMIT and WITHDRAW save anything, so assuming, planning and asking leave nothing in the saved data. The compiler checks that sessions share no other data, apart from the limit on sign-in attempts. | That no reply depends on another session's assumptions or draft. Nothing checks what the server's speed or free memory may give away. |
+| A write or a load is one change. It succeeds only if that was saved, and is refused only if it wasn't. A refused command leaves its session as it was. | That what's saved survives a crash. |
+| The saved data isn't touched while a load is being read. A load is applied only if it has made an edit for each line that isn't blank, and none was refused. | Recognizing `END`, and that each edit is its own line's. |
+| No command runs until the library has accepted a token. | That a wrong token is refused. |
+
+### Only tested
+The rest is only tested: parsing and the wording of replies, READY, BLOCKERS and the other listings, that drafts keep the rules and the packing order and leave out nothing that would fit, that a desk is at one counter at most, the limits on sizes, and the time limits on sending and stopping.
+
+- src/commands.tests has three sessions send random commands of every kind, through restarts and passing weeks, and compares each reply with a plain model of the spec. It has up to twelve computers and six weeks.
+- src/privacy.tests plays a random story with and without one session's assumptions, drafts and refused commits. The other sessions have to be sent the same replies.
+- Other tests simulate races, crashes and disk failures, and test/run.stet migrates 20,000 computers on the built server.
+
+The time limits on reading, computing and a full server are the listener library's defaults. They and the `busy` reply have no tests here.
