@@ -119,7 +119,7 @@ Each of these starts from a request that has been parsed, and stops before its r
 | A withdrawal frees exactly the named wave, or the named computer and all that must move with it, and leaves the inventory alone. It's refused only if that wave is empty, or that computer is in none. | The count in its reply. |
 | No edit of the inventory changes a committed wave. | That an edit is recorded as it was sent, and that a valid one is accepted. |
 | Only edits, loads, COMMIT and WITHDRAW save anything, so assuming, planning and asking leave nothing in the saved data. The compiler checks that sessions share no other data, apart from the limit on sign-in attempts. | That no reply depends on another session's assumptions or draft. Nothing checks what the server's speed or free memory may give away. |
-| A write or a load is one change. It succeeds only if that was saved, and is refused only if it wasn't. A refused command leaves its session as it was. | That what's saved survives a crash. |
+| A write or a load is one change. It succeeds only if that was saved, and is refused only if it wasn't, except that `down` can mean either. A refused command leaves its session as it was. | That what's saved survives a crash. |
 | The saved data isn't touched while a load is being read. A load is applied only if it has made an edit for each line that isn't blank, and none was refused. | Recognizing `END`, and that each edit is its own line's. |
 | No command runs until the library has accepted a token. | That a wrong token is refused. |
 
