@@ -1,5 +1,5 @@
-// How long a connection may take over what it sends.
-import server/scenarios { close, send_sigterm, set_disk_fault, start, wait, write_bytes }
+// How long a connection may take over what it sends, and how soon it's answered.
+import server/scenarios { close, kill, send_sigterm, set_disk_fault, start, wait, write_bytes }
 import ./helpers { record, send, send_unanswered, with_server }
 
 with scenarios
@@ -133,6 +133,20 @@ test "a stopping server confirms a load that has ended, and drops one that's ope
     start([])
     helpers.sign_in("after")
     expect listed_computers("after") == "ended"
+  })
+}
+
+test "a saved commit is confirmed, even if the server dies during the command after it" {
+  with_server(() => {
+    record(["COMPUTER a", "COMPUTER b"])
+    expect send("ann", "PLAN 2030-01-07 2 1").starts_with("OK 2")
+    set_disk_fault(:slow(2s))
+    send_unanswered("ann", "COMMIT 2030-01-07\nCOMMIT 2030-01-14\n")
+    wait(3s)
+    expect send("bo", "WAVES") == "OK 1\nweek=2030-01-07 computers=a at_risk="
+
+    kill()
+    expect write_bytes("ann", "", 1s).bytes().utf8_lossy() == "OK booked=1\n"
   })
 }
 
