@@ -1,5 +1,7 @@
 // How long a connection may take over what it sends, and how soon it's answered.
-import server/scenarios { close, kill, send_sigterm, set_disk_fault, start, wait, write_bytes }
+import server/scenarios {
+  close, kill, send_sigterm, set_disk_fault, start, wait, write_bytes, write_bytes_until,
+}
 import ./helpers { record, send, send_unanswered, with_server }
 
 with scenarios
@@ -148,6 +150,35 @@ test "a saved commit is confirmed, even if the server dies during the command af
     kill()
     expect write_bytes("ann", "", 1s).bytes().utf8_lossy() == "OK booked=1\n"
   })
+}
+
+type Command = write | load | query | mistake
+type WriteCount = Int where 0 <= it <= 5
+
+test "no reply waits for a later command" (commands: [Command], time_for: WriteCount) {
+  with_server(() => {
+    var requests = "LOGIN Secret-token-of-ann\n", due = "OK ann\n", writes = 0
+    for index, command in commands {
+      (request, reply) = command.exchange("pc{index}")
+      requests.add("{request}\n")
+      if command is :write | :load { writes += 1 }
+      if writes <= time_for { due.add("{reply}\n") }
+    }
+
+    // The test stops listening halfway through a write.
+    set_disk_fault(:slow(2s))
+    arrived = write_bytes_until("script", requests, 2s * time_for + 1s, _ => false)
+    expect arrived.bytes().utf8_lossy() == due
+  })
+}
+
+fn Command.exchange(self, computer: Str) -> (Text, Text) {
+  match self {
+    :write => ("COMPUTER {computer}", "OK")
+    :load => ("LOAD\nCOMPUTER {computer}\nEND", "OK")
+    :query => ("LIST GROUPS", "OK 0")
+    :mistake => ("GROUP pay nobody", "ERR missing no computer nobody")
+  }
 }
 
 // Under two hours, with a second to spare for the test's own exchanges.
