@@ -27,6 +27,7 @@ pub fn handle_connection(edit connection: listener.Connection, tokens: config.To
     uses network.io, rate.Rates, saved_state.Store, Clock, Log, Random, tasks {
   // Any other read would count a planner's pause against the time for the line before it.
   claim never uses listener.Connection.read_line except [next_line]
+  claim never uses listener.Connection.send except [send_reply]
   claim before respond(_, _, _) { auth_throttle.verify_token_text returned :valid(_) }
   claim never uses saved_state.Store except [respond]
 
@@ -40,18 +41,18 @@ pub fn handle_connection(edit connection: listener.Connection, tokens: config.To
       match e {
         Rejection(rejection) => {
           // The client may be speaking another protocol, so its later lines mustn't run.
-          if rejection.reason is :unknown { return connection.send("{rejection.reply()}\n") }
+          if rejection.reason is :unknown { return send_reply(edit connection, rejection.reply()) }
           rejection.reply()
         }
         listener.EndReason(reason) => fail reason
         error.Error(failure) => {
           Log.line("can't save a change: {failure}")
-          return connection.send("ERR down the change may not have been saved\n")
+          return send_reply(edit connection, "ERR down the change may not have been saved")
         }
       }
     }
 
-    connection.send("{reply}\n")
+    send_reply(edit connection, reply)
   }
 }
 
@@ -81,17 +82,17 @@ fn read_load(edit connection: listener.Connection) -> List<List<u8>> {
 // Reads the first line, and returns the planner's name if it has a good token.
 fn sign_in(edit connection: listener.Connection, tokens: config.Tokens) -> Text? {
   token = protocol.parse_login(next_line(edit connection, limits.max_login_size)) else {
-    connection.send("ERR denied begin with LOGIN token\n")
+    send_reply(edit connection, "ERR denied begin with LOGIN token")
     return none
   }
 
   match auth_throttle.verify_token_text(connection.socket, token, tokens) {
     :valid(planner) => {
-      connection.send("OK {planner}\n")
+      send_reply(edit connection, "OK {planner}")
       return planner
     }
-    :invalid => connection.send("ERR denied wrong token\n")
-    :try_later => connection.send("ERR busy try again later\n")
+    :invalid => send_reply(edit connection, "ERR denied wrong token")
+    :try_later => send_reply(edit connection, "ERR busy try again later")
   }
 
   none
@@ -102,6 +103,13 @@ fn sign_in(edit connection: listener.Connection, tokens: config.Tokens) -> Text?
 fn next_line(edit connection: listener.Connection, max_size: Int) -> List<u8> {
   connection.mark_idle()
   connection.read_line(max_size)
+}
+
+// Without the flush, a reply would wait for any commands that have arrived behind its own, and be
+// lost if the server stopped during those.
+fn send_reply(edit connection: listener.Connection, reply: Str) {
+  connection.send("{reply}\n")
+  connection.flush()
 }
 
 pub fn send_goodbye(socket: net.Conn, reason: listener.EndReason) {
