@@ -2,11 +2,10 @@
 // to see that the waves were saved. Then it fills the other quotas. PROGRAM is its path, and PORT
 // is a free port.
 import exec
-import net
 import settings
 import server/listener
+import ./planner { expect_reply, expect_rows, load, start_server, with_session }
 
-const token: Literal = "a-token-for-this-test"
 const computer_count = 20_000
 const app_count = 500
 
@@ -90,42 +89,4 @@ fn send_largest_load(edit client: listener.Connection) {
   lines = "{longest_line()}\n".repeat(16)
   expect_reply(edit client, "LOAD\n{lines}END", "OK")
   expect_reply(edit client, "LOAD\n{lines} ", "ERR limit the request is too long")
-}
-
-fn start_server(port: net.Port) -> exec.Child {
-  program = Env.get("PROGRAM") else panic("PROGRAM isn't set")
-  command = exec.any_program(program, ["--listen", "127.0.0.1:{port}"])
-  tokens = exec.EnvVar { name: "TOKENS", value: "ann:{token}" }
-  :started(server) = exec.start(command, exec.Start { output: :pipe, settings: [tokens] })
-    else panic("the server didn't start")
-  if Exec.stream(server, :output)?.next() is none { panic("the server didn't start") }
-  server
-}
-
-fn with_session(port: net.Port, work: fn(edit listener.Connection) fails listener.EndReason) {
-  socket = net.connect("127.0.0.1", port)
-  var client = listener.wrap_outgoing(socket.id(), 60s)
-  expect_reply(edit client, "LOGIN {token}", "OK ann")
-  work(edit client)
-}
-
-fn load(edit client: listener.Connection, count: Size, line: fn(Int) -> Text) {
-  lines = List.filled_by(count, i => line(i))
-  for batch in lines.chunks(10_000) {
-    expect_reply(edit client, "LOAD\n{batch.join("\n")}\nEND", "OK")
-  }
-}
-
-fn expect_rows(edit client: listener.Connection, request: Str, count: Int) {
-  expect_reply(edit client, request, "OK {count}")
-  for _ in 0..count { _ = client.read_line(1 << 20) }
-}
-
-fn expect_reply(edit client: listener.Connection, request: Str, expected: Str) {
-  client.send("{request}\n")
-  reply = client.read_line(1 << 10).utf8_lossy()
-  if reply != expected {
-    Log.line("{request.first_bytes(40)} gave {reply}, and not {expected}")
-    panic("wrong reply")
-  }
 }

@@ -1,0 +1,44 @@
+// Helpers for the scripts, which start the built program and talk to it as a planner.
+import exec
+import net
+import server/listener
+
+const token: Literal = "a-token-for-this-test"
+
+pub fn start_server(port: net.Port) -> exec.Child {
+  program = Env.get("PROGRAM") else panic("PROGRAM isn't set")
+  command = exec.any_program(program, ["--listen", "127.0.0.1:{port}"])
+  tokens = exec.EnvVar { name: "TOKENS", value: "ann:{token}" }
+  :started(server) = exec.start(command, exec.Start { output: :pipe, settings: [tokens] })
+    else panic("the server didn't start")
+  if Exec.stream(server, :output)?.next() is none { panic("the server didn't start") }
+  server
+}
+
+pub fn with_session(port: net.Port, work: fn(edit listener.Connection) fails listener.EndReason) {
+  socket = net.connect("127.0.0.1", port)
+  var client = listener.wrap_outgoing(socket.id(), 60s)
+  expect_reply(edit client, "LOGIN {token}", "OK ann")
+  work(edit client)
+}
+
+pub fn load(edit client: listener.Connection, count: Size, line: fn(Int) -> Text) {
+  lines = List.filled_by(count, i => line(i))
+  for batch in lines.chunks(10_000) {
+    expect_reply(edit client, "LOAD\n{batch.join("\n")}\nEND", "OK")
+  }
+}
+
+pub fn expect_rows(edit client: listener.Connection, request: Str, count: Int) {
+  expect_reply(edit client, request, "OK {count}")
+  for _ in 0..count { _ = client.read_line(1 << 20) }
+}
+
+pub fn expect_reply(edit client: listener.Connection, request: Str, expected: Str) {
+  client.send("{request}\n")
+  reply = client.read_line(1 << 10).utf8_lossy()
+  if reply != expected {
+    Log.line("{request.first_bytes(40)} gave {reply}, and not {expected}")
+    panic("wrong reply")
+  }
+}
