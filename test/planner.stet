@@ -3,14 +3,14 @@ import exec
 import net
 import server/listener
 
-const token: Literal = "a-token-for-this-test"
+pub const token: Literal = "a-token-for-this-test"
 
-pub fn start_server(port: net.Port) -> exec.Child {
+pub fn start_server(port: net.Port, settings: [exec.EnvVar] = []) -> exec.Child {
   program = Env.get("PROGRAM") else panic("PROGRAM isn't set")
   command = exec.any_program(program, ["--listen", "127.0.0.1:{port}"])
   tokens = exec.EnvVar { name: "TOKENS", value: "ann:{token}" }
-  :started(server) = exec.start(command, exec.Start { output: :pipe, settings: [tokens] })
-    else panic("the server didn't start")
+  start = exec.Start { output: :pipe, settings: settings + [tokens] }
+  :started(server) = exec.start(command, start) else panic("the server didn't start")
   if Exec.stream(server, :output)?.next() is none { panic("the server didn't start") }
   server
 }
