@@ -49,7 +49,9 @@ fn load_office(edit client: listener.Connection) {
   load(edit client, computer_count, i => "COUNTER {name(i)} 1 {name(i)}")
 }
 
+// Sends each kind of request that's large or has a large reply, and keeps all that a session can.
 fn work(edit client: listener.Connection) {
+  expect_rows(edit client, "BLOCKERS", need_count)
   for first in 0..need_count by 2_500 {
     expect_reply(edit client, "ASSUME {needs(first, 2_500)}", "OK")
   }
@@ -57,6 +59,15 @@ fn work(edit client: listener.Connection) {
   for _ in 0..2 {
     expect_rows(edit client, "PLAN 2125-01-01 520 40", computer_count)
   }
+
+  expect_rows(edit client, "ASSUMED", need_count)
+  for query in ["DRAFT", "READY", "READY NEW", "LIST COMPUTERS"] {
+    expect_rows(edit client, query, computer_count)
+  }
+
+  // The largest load, with as many words as will fit. It's refused once its first line is parsed.
+  line = "GROUP g" + " a".repeat((128 << 10) - 4)
+  expect_reply(edit client, "LOAD\n{"{line}\n".repeat(16)}END", "ERR missing line 1: no computer a")
 }
 
 // Names are as long as they can be.
