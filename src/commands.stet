@@ -29,6 +29,11 @@ pub fn respond(edit session: Session, request: Request) -> Text
   claim before commit(_, week) { request == :commit(week) }
   claim before withdraw(_, withdrawal) { request == :withdraw(withdrawal) }
 
+  // A write that's confirmed was carried out.
+  claim if succeeds and request is :record(_) { inventory.apply returned _ }
+  claim if succeeds and request is :commit(_) { commit returned _ }
+  claim if succeeds and request is :withdraw(_) { withdraw returned _ }
+
   // A write is one change, which is saved if it's confirmed. A refusal changes nothing.
   claim saved_state.Database.change.calls.size <= 1
   claim if succeeds and request is :record(_) | :commit(_) | :withdraw(_) {
@@ -77,6 +82,7 @@ pub fn respond(edit session: Session, request: Request) -> Text
 pub fn load(lines: [List<u8>]) -> Text {
   claim saved_state.Database.change.calls.size <= 1
   claim succeeds == (saved_state.Database.change returned _)
+  claim if succeeds { apply_lines(lines: lines) returned _ }
 
   database.change(rules.no_caller(), (state, tx) => {
     apply_lines(edit state, lines, time.date(tx.now))

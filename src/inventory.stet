@@ -18,6 +18,13 @@ pub type Edit =
   | remove_counter(Name)
 
 pub fn apply(edit state: State, change: Edit, today: time.Date) {
+  claim if succeeds {
+    promises.has_recorded(state, change) and promises.keeps_the_rest(old state, state, change)
+  }
+
+  // Bad news is never turned away, unless it would be one finding too many.
+  claim if change is :finding(_, _) and (old state).findings.size() < limits.max_needs { succeeds }
+
   // Not even bad news changes a committed wave.
   claim identical(state.bookings, old state.bookings)
   claim if succeeds and promises.all_exist(old state) { promises.all_exist(state) }

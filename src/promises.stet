@@ -1,6 +1,7 @@
 // The spec's rules, worded for proofs. These never run, and share no code with the checks in
 // safety.stet. `State.rules` has every saved change prove that it keeps them.
 import time
+import ./inventory { Edit }
 import ./names { Name }
 import ./packing { Wave }
 import ./state { Counter, Group, State }
@@ -104,6 +105,43 @@ pub proof fn counters_stay_staffed_as_time_passes(
 ) {
   require all_staffed(state, today) and today.day_number() <= later.day_number()
   claim all_staffed(state, later)
+}
+
+// ## What an edit does
+
+// The inventory now says what the edit says.
+pub spec fn has_recorded(state: State, change: Edit) -> Bool {
+  match change {
+    :computer(name, needs) => state.computers.row(name) is some(it) and it.needs == needs
+    :finding(need, finding) => (state.findings.row(need) else :untested) == finding
+    :group(name, members) => state.groups.row(name) is some(it) and it.members == members
+    :counter(name, required, desks) =>
+      state.counters.row(name) is some(it) and it.required == required and it.desks == desks
+    :remove_computer(name) => state.computers.row(name) is none
+    :remove_group(name) => state.groups.row(name) is none
+    :remove_counter(name) => state.counters.row(name) is none
+  }
+}
+
+// Every computer, finding, group and counter is as it was, except the one that the edit is about.
+pub spec fn keeps_the_rest(before: State, after: State, change: Edit) -> Bool {
+  match change {
+    :computer(name, _) | :remove_computer(name) => after.computers.differs_only_at(
+      before.computers, name,
+    )
+      and identical(after, State {
+        ..before,
+        computers: after.computers,
+        need_counts: after.need_counts,
+      })
+    :finding(need, _) => after.findings.differs_only_at(before.findings, need)
+      and identical(after, State { ..before, findings: after.findings })
+    :group(name, _) | :remove_group(name) => after.groups.differs_only_at(before.groups, name)
+      and identical(after, State { ..before, groups: after.groups })
+    :counter(name, _, _) | :remove_counter(name) => after.counters.differs_only_at(
+      before.counters, name,
+    ) and identical(after, State { ..before, counters: after.counters })
+  }
 }
 
 // ## What a commit does
