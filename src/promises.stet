@@ -22,6 +22,15 @@ pub spec fn books_only_cleared(before: State, after: State) -> Bool {
   }
 }
 
+// A computer enters only a week whose Sunday is today or later, so `is_staffed` has a say in it.
+pub spec fn books_no_past_week(before: State, after: State, today: time.Date) -> Bool {
+  every name: Name {
+    if after.bookings.row(name) is some(week) and before.bookings.row(name) is none {
+      week.day_number() + 6 >= today.day_number()
+    }
+  }
+}
+
 // No wave takes a computer from another.
 pub spec fn moves_no_booking(before: State, after: State) -> Bool {
   every name: Name {

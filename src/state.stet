@@ -66,6 +66,7 @@ pub State is saved_state.Stored {
   // These are proved of every change that the program can save.
   fn rules(before: State, after: State, edit tx: saved_state.Tx) {
     proved require promises.books_only_cleared(before, after)
+    proved require promises.books_no_past_week(before, after, time.date(tx.now))
     proved require promises.moves_no_booking(before, after)
     proved require if promises.all_whole(before) { promises.all_whole(after) }
     proved require if promises.all_exist(before) { promises.all_exist(after) }
