@@ -121,6 +121,16 @@ test "whatever fails, a withdrawal is saved whole or not at all, and a confirmed
   })
 }
 
+test "a refusal waits for the disk if it rests on a change that isn't there yet" {
+  with_server(() => {
+    record_computers("a b")
+    set_disk_fault(:slow(2s))
+    send_unanswered("ann", "GROUP tax a b\n")
+    send_unanswered("bo", "REMOVE COMPUTER a\n")
+    expect write_bytes("bo", "", 10s).bytes() == "ERR in_use a is in group tax\n"
+  })
+}
+
 test "a load isn't confirmed or shown while it's still on its way to the disk" {
   with_server(() => {
     set_disk_fault(:slow(2s))

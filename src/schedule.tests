@@ -169,6 +169,23 @@ test "a wave can be committed until its Sunday ends, and withdrawn even later" {
   })
 }
 
+test "if the clock goes back into a week that's short of desks, nothing commits until it's mended" {
+  with_server(() => {
+    record_computers("a b c")
+    plan("ann", "2030-01-07 1 2")
+    expect send("ann", "COMMIT ALL") == "OK booked=2"
+    move_clock(day * 7)
+    record(["COUNTER x 1 a b"])
+    move_clock(day * -7)
+
+    plan("ann", "2030-02-04 1 1")
+    expect send("ann", "COMMIT ALL")
+      == "ERR understaffed counter x would be short in the week of 2030-01-07"
+    expect send("ann", "WITHDRAW COMPUTER a") == "OK withdrawn=1"
+    expect send("ann", "COMMIT ALL") == "OK booked=1"
+  })
+}
+
 test "a computer is withdrawn with all that must move with it, and can be planned again" {
   with_server(() => {
     record_computers("a b c d e")

@@ -123,6 +123,21 @@ test "a silent connection is closed when README.md says, with no reply" {
   })
 }
 
+test "a planner who doesn't read a reply is cut off after a minute, and holds nobody up" {
+  with_server(() => {
+    computers = List.filled_by(2_000, i => "COMPUTER {i.zero_pad(64)}")
+    record(["LOAD\n{computers.join("\n")}\nEND"])
+
+    // The slow write lets Ann stop listening before the long reply begins.
+    set_disk_fault(:slow(1s))
+    send_unanswered("ann", "COMPUTER a\nREADY\n")
+    (pause, is_cut_off) = each((55s, false), (65s, true))
+    wait(pause)
+    expect send("bo", "LIST GROUPS") == "OK 0"
+    expect is_closed("ann") == is_cut_off
+  })
+}
+
 test "a stopping server confirms a load that has ended, and drops one that's open" {
   with_server(() => {
     type_lines(["LOAD", "COMPUTER open"])
