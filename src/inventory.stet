@@ -23,7 +23,12 @@ pub fn apply(edit state: State, change: Edit, today: time.Date) {
   }
 
   // Bad news is never turned away, unless it would be one finding too many.
-  claim if change is :finding(_, _) and (old state).findings.size() < limits.max_needs { succeeds }
+  spec findings = (old state).findings
+  claim if change is :finding(need, _) {
+    if findings.size() + (if findings.row(need) is none { 1 } else { 0 }) <= limits.max_needs {
+      succeeds
+    }
+  }
 
   // Not even bad news changes a committed wave.
   claim identical(state.bookings, old state.bookings)
