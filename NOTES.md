@@ -1,7 +1,10 @@
 # Notes
 
 ## Open questions
-None.
+1. Should a write that certainly wasn't saved keep its session? When memory or the disk is full, a write gets `ERR down` and the connection closes, so the planner loses the assumed fixes and the draft. That also stops any commands sent behind it. The alternative is an ordinary refusal, when the store knows that nothing was saved.
+2. Should a counter that's already short block commits that don't touch it? That can happen only if a COUNTER is recorded while the clock is ahead, and the clock is then put back into a week whose wave leaves it short. WAVES doesn't show it, and every commit gets `ERR understaffed` until a planner changes the counter or withdraws a desk, or that week ends. The alternative is to refuse only commits that add to the shortage, and to mark it in WAVES.
+3. May one load hold up other planners' writes for 20 seconds? The slowest one found does, by replacing the same large groups again and again, and several loads add up. The alternative is a smaller limit on a load, which would split a large inventory into more pieces.
+4. Is it enough that replies keep a session private? Sessions share a processor and memory, so a planner might tell from the server's speed that another is doing heavy work. The alternative is a process for each session.
 
 ## Rules that always hold
 1. No wave is committed on the strength of an assumed fix, or of an application or peripheral that's untested or incompatible.

@@ -7,7 +7,9 @@ A TCP server for planning an office's move to a new desktop system. Planners loa
     stet build
     TOKENS=ann:replace-with-a-random-token tmp/main --listen 127.0.0.1:7000 --data data
 
-TOKENS lists the planners, as `name:token,name:token`. Every planner may use every command. The connection isn't encrypted, so keep it on a trusted network or in a tunnel.
+TOKENS lists the planners, as `name:token,name:token`. Every planner may use every command. The connection isn't encrypted, so keep it on a trusted network or in a tunnel. Wrong guesses from there aren't limited, so make each token from at least 16 random bytes, as `openssl rand -hex 16` does. A token can't contain a space.
+
+The server takes ten connections for each GiB of memory, and tells the next that it's `busy`. It goes by `STET_MEMORY`, as in `STET_MEMORY=2G`, or else by the container or the machine. Give it four times what the inventory takes. With less, planners who send large requests at once may be cut off with no reply.
 
 Connect with a client such as `nc 127.0.0.1 7000`, and type what follows each `>`:
 
@@ -52,7 +54,7 @@ Connect with a client such as `nc 127.0.0.1 7000`, and type what follows each `>
 
 A request is a line of words, and the first has to be `LOGIN token`. Case matters only in the token. A name is made of `a-z 0-9 - _ . +`. A *need* is an application, `app:NAME`, or a peripheral, `device:NAME`. A week is the date of its Monday.
 
-The reply is `OK …` or `ERR reason detail`, and a listing is `OK n` followed by n rows.
+The reply is `OK …` or `ERR reason detail`, and a listing is `OK n` followed by n rows. A client may send several requests at once, and each is answered before the next is begun.
 
 | The inventory, which is shared and saved | |
 |-|-|
@@ -90,18 +92,18 @@ These time limits also end a connection. The last may give `busy`, and the other
 | 2 hours | Silence once signed in, between commands or between the lines of a load. They start again with each line. |
 | 30 seconds | The rest of a line, once its first byte has arrived. So use a client that sends whole lines, as `nc` does. |
 | 1 minute | Reading none of a reply that the server is waiting to send. |
-| 10 seconds | The server's computing for one command without a pause. |
+| 10 seconds | The server's computing without a pause. Queries and loads pause as they go, so they may take longer. |
 | Under 4 seconds | Finishing a command that has arrived, once the server is told to stop. It doesn't wait for the next command, or for the next line of a load. |
 | Up to 5 seconds | Waiting to be let in while the server is overloaded, and again for sending `LOGIN` while it's full. |
 
-The other limits are 20,000 computers, each with 250 needs and in 20 groups; 50,000 different needs, findings or assumed fixes; 20,000 groups; 200 desks at a counter; 520 weeks in a plan; 64 bytes in a name; 256 KiB in a line; and 10,000 lines or 4 MiB in a load. An inventory at those limits took 800 MB of memory, and under 2 seconds for any one-line command. A 4 MiB load of groups with 20,000 computers each took 7 seconds, and other writes wait while a load is applied.
+The other limits are 20,000 computers, each with 250 needs and in 20 groups; 50,000 different needs, findings or assumed fixes; 20,000 groups; 200 desks at a counter; 520 weeks in a plan; 64 bytes in a name; 256 KiB in a line; and 10,000 lines or 4 MiB in a load. An inventory at those limits took 800 MB of memory, and under 2 seconds for any one-line command. A 4 MiB load that kept replacing groups of 10,000 computers took 20 seconds. Other writes wait while a load is applied, and queries don't.
 
 ## What's proved, and what's tested
 
 The proofs take the store library on trust: that it keeps rows and indexes as it says, and saves a change whole or not at all. src/promises.stet defines their terms.
 
 ### Proved of every change that the server can save
-- A computer enters a committed wave only if every need recorded for it has been found compatible.
+- A computer enters a committed wave only if every need recorded for it has been found compatible, and the week isn't over.
 - A group's computers are all in the same committed wave, or none is in any.
 - No change takes a computer from one wave to another. It can't be in two, since one week is saved for each computer.
 - Every counter keeps its required number of working desks in each week that isn't over. That assumes that the clock isn't set back into an earlier week.
@@ -115,19 +117,20 @@ Each of these starts from a request that has been parsed, and stops before its r
 | Proved | Where the proof stops, and tests take over |
 |-|-|
 | A commit books every computer of the chosen waves in its wave's week. It books or frees no other, and leaves the inventory alone. | What PLAN put in the draft, and what a commit leaves of it. |
-| A commit keeps each week within its plan's size. The checks refuse waves only if a week is over or full, a computer is missing, booked or not ready, or a group would be divided or a counter short. | Both assume that the draft has no week or computer twice. That a week that's over is refused is only tested. |
+| A commit keeps each week within its plan's size. The checks refuse waves only if a week is over or full, a computer is missing, booked or not ready, or a group would be divided or a counter short. | Both assume that the draft has no week or computer twice. |
 | A withdrawal frees exactly the named wave, or the named computer and all that must move with it, and leaves the inventory alone. It's refused only if that wave is empty, or that computer is in none. | The count in its reply. |
-| No edit of the inventory changes a committed wave. | That an edit is recorded as it was sent, and that a valid one is accepted. |
+| An edit that's accepted is recorded just as it was given, and changes no other computer, finding, group or counter. No edit changes a committed wave. The checks refuse a finding only if it would be one too many. | That other valid edits are accepted, and the count of each need's computers, which ASSUME and a quota use. |
 | Only edits, loads, COMMIT and WITHDRAW save anything, so assuming, planning and asking leave nothing in the saved data. The compiler checks that sessions share no other data, apart from the limit on sign-in attempts. | That no reply depends on another session's assumptions or draft. Nothing checks what the server's speed or free memory may give away. |
-| A write or a load is one change. It succeeds only if that was saved, and is refused only if it wasn't, except that `down` can mean either. A refused command leaves its session as it was. | That what's saved survives a crash. |
+| A write or a load is one change. It succeeds only if it was carried out and that change was saved, and is refused only if it wasn't, except that `down` can mean either. A refused command leaves its session as it was. | That the change keeps what was carried out, and that what's saved survives a crash. |
 | The saved data isn't touched while a load is being read. A load is applied only if it has made an edit for each line that isn't blank, and none was refused. | Recognizing `END`, and that each edit is its own line's. |
 | No command runs until the library has accepted a token. | That a wrong token is refused. |
 
 ### Only tested
-The rest is only tested: parsing and the wording of replies, READY, BLOCKERS and the other listings, that drafts keep the rules and the packing order and leave out nothing that would fit, that a desk is at one counter at most, the limits on sizes, and the time limits on sending and stopping.
+The rest is only tested: parsing and the wording of replies, READY, BLOCKERS and the other listings, that drafts keep the rules and the packing order and leave out nothing that would fit, that a desk is at one counter at most, the limits on sizes, that no reply waits for a later command, and the time limits on sending, reading and stopping.
 
 - src/commands.tests has three sessions send random commands of every kind, through restarts and passing weeks, and compares each reply with a plain model of the spec. It has up to twelve computers and six weeks.
 - src/privacy.tests plays a random story with and without one session's assumptions, drafts and refused commits. The other sessions have to be sent the same replies.
 - Other tests simulate races, crashes and disk failures, and test/run.stet migrates 20,000 computers on the built server.
+- test/crowd.stet lets in planners until the built server is `busy`, and has them all send the largest requests at once under a memory limit.
 
-The time limits on reading, computing and a full server are the listener library's defaults. They and the `busy` reply have no tests here.
+The time limits on computing and a full server are the listener library's defaults, and have no tests here.
