@@ -16,6 +16,7 @@ pub fn commit(edit state: State, waves: [Wave], today: time.Date) {
   claim promises.keeps_bookings(old state, state)
   claim promises.keeps_inventory(old state, state)
   claim if succeeds { promises.books_exactly(old state, state, waves) }
+  claim promises.books_no_past_week(old state, state, today)
   claim if succeeds and promises.are_apart(waves) {
     every wave in waves { promises.has_room(state, wave, 0) }
   }
@@ -32,6 +33,7 @@ pub fn commit(edit state: State, waves: [Wave], today: time.Date) {
   for done, wave in waves {
     invariant promises.keeps_bookings(old state, state)
     invariant promises.keeps_inventory(old state, state)
+    invariant promises.books_no_past_week(old state, state, today)
     invariant promises.books_exactly(old state, state, waves[..done])
     invariant if promises.are_apart(waves) {
       every i in 0..done { promises.has_room(state, waves[i], 0) }
