@@ -16,7 +16,7 @@ pub fn commit(edit state: State, waves: [Wave], today: time.Date) {
   claim promises.keeps_bookings(old state, state)
   claim promises.keeps_inventory(old state, state)
   claim if succeeds { promises.books_exactly(old state, state, waves) }
-  claim promises.books_no_past_week(old state, state, today)
+  claim if succeeds { promises.books_no_past_week(old state, state, today) }
   claim if succeeds and promises.are_apart(waves) {
     every wave in waves { promises.has_room(state, wave, 0) }
   }
@@ -52,6 +52,7 @@ pub fn commit(edit state: State, waves: [Wave], today: time.Date) {
 
 fn book_wave(edit state: State, wave: Wave, today: time.Date) {
   claim if promises.can_book(old state, wave, today) { succeeds }
+  claim if succeeds { promises.books_no_past_week(old state, state, today) }
   claim promises.keeps_bookings(old state, state)
   claim promises.keeps_inventory(old state, state)
   claim if succeeds {
