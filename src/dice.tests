@@ -1,6 +1,6 @@
 // Draws the parts of random requests, from few enough names that they often meet.
 import random
-import ./model { Edit }
+import ./model { Edit, Freeze }
 
 pub type Dice { rng: random.Rng, pub readonly computers: List<Text> }
 
@@ -30,7 +30,7 @@ pub fn Dice.inventory(edit self) -> List<Edit> {
 }
 
 pub fn Dice.change(edit self) -> Edit {
-  match @below(11) {
+  match @below(14) {
     0 | 1 => :computer(@computer(), @some_of(model.needs, 0))
     2 | 3 => :finding(
       @one_of(model.needs),
@@ -40,6 +40,13 @@ pub fn Dice.change(edit self) -> Edit {
     6 | 7 => :counter(@one_of(model.counters), @below(3), @some_of(@computers, 2))
     8 => :remove_computer(@computer())
     9 => :remove_group(@one_of(model.groups))
-    else => :remove_counter(@one_of(model.counters))
+    10 => :remove_counter(@one_of(model.counters))
+    11 | 12 => :freeze(@one_of(model.freezes), @freeze())
+    else => :remove_freeze(@one_of(model.freezes))
   }
+}
+
+fn Dice.freeze(edit self) -> Freeze {
+  weeks = model.weeks[@below(model.weeks.size)..].first_items(1 + @below(3))
+  Freeze { first: weeks[0], last: weeks[weeks.size - 1], named: @some_of(@computers, 0) }
 }

@@ -5,7 +5,7 @@ import ./names { Name, Names, Need }
 import ./promises
 import ./rejection { check_limit, Rejection }
 import ./safety
-import ./state { Computer, Counter, Finding, Group, State }
+import ./state { Computer, Counter, Finding, Freeze, Group, State }
 
 // An edit replaces whatever was recorded under its name, so it's safe to send one again.
 pub type Edit =
@@ -13,9 +13,11 @@ pub type Edit =
   | finding(need: Need, finding: Finding)
   | group(name: Name, members: Names)
   | counter(name: Name, required: Size, desks: Names)
+  | freeze(name: Name, freeze: Freeze)
   | remove_computer(Name)
   | remove_group(Name)
   | remove_counter(Name)
+  | remove_freeze(Name)
 
 pub fn apply(edit state: State, change: Edit, today: time.Date) {
   claim if succeeds {
@@ -39,6 +41,7 @@ pub fn apply(edit state: State, change: Edit, today: time.Date) {
     :finding(need, finding) => put_finding(edit state, need, finding)
     :group(name, members) => put_group(edit state, name, members)
     :counter(name, required, desks) => put_counter(edit state, name, required, desks, today)
+    :freeze(name, freeze) => put_freeze(edit state, name, freeze)
     :remove_computer(name) => remove_computer(edit state, name)
     :remove_group(name) => {
       _ = state.group(name)
@@ -47,6 +50,10 @@ pub fn apply(edit state: State, change: Edit, today: time.Date) {
     :remove_counter(name) => {
       _ = state.counter(name)
       state.counters.remove(name)
+    }
+    :remove_freeze(name) => {
+      _ = state.freeze(name)
+      state.freezes.remove(name)
     }
   }
 }
@@ -69,6 +76,10 @@ fn remove_computer(edit state: State, name: Name) {
 
   if state.counter_of(name) is some(counter) {
     fail Rejection(:in_use, "{name} is a desk at counter {counter}")
+  }
+
+  if state.freezes_naming(name).first() is some(freeze) {
+    fail Rejection(:in_use, "{name} is named by freeze {freeze}")
   }
 
   count_needs(edit state, state.computer(name).needs, -1)
@@ -118,6 +129,16 @@ fn put_counter(edit state: State, name: Name, required: Size, desks: Names, toda
   counter = Counter { required, desks }
   safety.check_staffed(state, name, counter, today)
   state.counters.put(name, counter)
+}
+
+fn put_freeze(edit state: State, name: Name, freeze: Freeze) {
+  check_computers_exist(state, freeze.computers)
+  state.freezes.put(name, freeze)
+  check_limit(state.freezes.size(), limits.max_freezes, "freezes")
+  for computer in freeze.computers {
+    count = state.freezes.count_by(it => it.computer, computer)
+    check_limit(count, limits.max_freezes_per_computer, "freezes that name a computer")
+  }
 }
 
 fn check_computers_exist(state: State, computers: [Name]) {

@@ -102,3 +102,29 @@ test "a name, a computer and a counter may be as large as their limits, and no l
     expect send("ann", "COUNTER front 1 {desks.join(" ")} {long_name}").starts_with("ERR limit ")
   })
 }
+
+test "a computer can be removed once no freeze names it" with scenarios {
+  with_server(() => {
+    record(["COMPUTER a", "COMPUTER b", "FREEZE all 0000-01-03 9999-12-27"])
+    record(["FREEZE audit 2020-01-06 2020-01-06 b a B"])
+    expect send("bo", "SHOW FREEZE audit") == "OK first=2020-01-06 last=2020-01-06 computers=a,b"
+    expect send("bo", "REMOVE COMPUTER a") == "ERR in_use a is named by freeze audit"
+
+    record(["FREEZE audit 2020-01-06 2020-01-06 b", "REMOVE COMPUTER a"])
+    record(["LOAD\nREMOVE FREEZE audit\nREMOVE COMPUTER b\nEND"])
+    expect send("bo", "LIST FREEZES") == "OK 1\nall"
+  })
+}
+
+test "at either quota, a freeze can be replaced but not added" with scenarios {
+  with_server(() => {
+    period = "2030-01-07 2030-01-14"
+    freezes = List.filled_by(1_000, i => "FREEZE f{i} {period} {if i < 20 { "a" } else { "" }}")
+    record(["COMPUTER a", "LOAD\n{freezes.join("\n")}\nEND", "FREEZE f0 2030-01-07 2030-01-21 a"])
+
+    expect send("ann", "FREEZE extra {period}") == "ERR limit at most 1000 freezes"
+    expect send("ann", "FREEZE f20 {period} a")
+      == "ERR limit at most 20 freezes that name a computer"
+    expect send("ann", "SHOW FREEZE f20") == "OK first=2030-01-07 last=2030-01-14 computers="
+  })
+}

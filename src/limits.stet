@@ -1,4 +1,4 @@
-// The server's sizes and quotas. The spec gives none, so these are meant to be generous for one
+// The server's sizes and quotas. The spec gives none, so most are just meant to be generous for one
 // government office. README.md lists them.
 
 pub const max_name_size = 64
@@ -14,3 +14,7 @@ pub const max_groups = 20_000
 pub const max_groups_per_computer = 20
 pub const max_desks_per_counter = 200
 pub const max_weeks_per_plan = 520
+
+// The owner chose these.
+pub const max_freezes = 1_000
+pub const max_freezes_per_computer = 20

@@ -6,6 +6,7 @@ pub const computers: List<Text> = ["a", "b", "c", "d", "e", "f", "g", "h", "i", 
 pub const needs: List<Text> = ["app:x", "app:y", "device:x", "device:z"]
 pub const groups: List<Text> = ["g1", "g2", "g3", "g4", "g5"]
 pub const counters: List<Text> = ["back", "front", "side"]
+pub const freezes: List<Text> = ["audit", "rush", "vote"]
 
 pub const weeks: List<Text> = [
   "2030-01-07", "2030-01-14", "2030-01-21", "2030-01-28", "2030-02-04", "2030-02-11",
@@ -16,18 +17,23 @@ pub data Office {
   findings: Map<Text, Text> = Map(),
   groups: Map<Text, List<Text>> = Map(),
   counters: Map<Text, (Int, List<Text>)> = Map(),
+  freezes: Map<Text, Freeze> = Map(),
   bookings: List<(Text, Text)> = [],
   day: Int = 0,  // Days since the first week's Monday.
 }
+
+pub data Freeze { first: Text, last: Text, named: List<Text> }
 
 pub type Edit =
   | computer(name: Text, uses: List<Text>)
   | finding(need: Text, finding: Text)
   | group(name: Text, members: List<Text>)
   | counter(name: Text, required: Int, desks: List<Text>)
+  | freeze(name: Text, freeze: Freeze)
   | remove_computer(Text)
   | remove_group(Text)
   | remove_counter(Text)
+  | remove_freeze(Text)
 
 pub fn Edit.line(self) -> Text {
   match self {
@@ -35,9 +41,11 @@ pub fn Edit.line(self) -> Text {
     :finding(need, finding) => "FINDING {need} {finding}"
     :group(name, members) => "GROUP {name} {members.join(" ")}"
     :counter(name, required, desks) => "COUNTER {name} {required} {desks.join(" ")}"
+    :freeze(name, it) => "FREEZE {name} {it.first} {it.last} {it.named.join(" ")}"
     :remove_computer(name) => "REMOVE COMPUTER {name}"
     :remove_group(name) => "REMOVE GROUP {name}"
     :remove_counter(name) => "REMOVE COUNTER {name}"
+    :remove_freeze(name) => "REMOVE FREEZE {name}"
   }
 }
 
@@ -48,9 +56,11 @@ pub fn Office.apply(edit self, change: Edit) -> List<Text> {
     :finding(need, finding) => @findings[need] = finding
     :group(name, members) => @groups[name] = members.sorted()
     :counter(name, required, desks) => @counters[name] = (required, desks.sorted())
+    :freeze(name, freeze) => @freezes[name] = freeze
     :remove_computer(name) => if @uses.swap_remove(name) is none { return ["missing"] }
     :remove_group(name) => if @groups.swap_remove(name) is none { return ["missing"] }
     :remove_counter(name) => if @counters.swap_remove(name) is none { return ["missing"] }
+    :remove_freeze(name) => if @freezes.swap_remove(name) is none { return ["missing"] }
   }
 
   if change is :remove_computer(name) and not @obeys_rules() {
@@ -68,7 +78,8 @@ pub fn Office.faults(self) -> List<Text> {
   booked: List<Text> = @bookings.map(it => it.0)
   desks: List<Text> = @counters.values().flat_map(it => it.1)
   members: List<Text> = @groups.values().flat_map(it => it)
-  if (booked + desks + members).any(it => not @uses.has(it)) { faults.push("missing") }
+  named: List<Text> = @freezes.values().flat_map(it => it.named)
+  if (booked + desks + members + named).any(it => not @uses.has(it)) { faults.push("missing") }
   if Set.of(booked).size < booked.size { faults.push("booked") }
   if Set.of(desks).size < desks.size { faults.push("in_use") }
   for week in weeks {

@@ -12,6 +12,7 @@ pub fn about_inventory(office: Office) -> Exchanges {
     ("LIST COMPUTERS", listing(office.uses.keys().sorted())),
     ("LIST GROUPS", listing(office.groups.keys().sorted())),
     ("LIST COUNTERS", listing(office.counters.keys().sorted())),
+    ("LIST FREEZES", listing(office.freezes.keys().sorted())),
     ("LIST FINDINGS", listing(tested.map(need => "{need}={office.finding(need)}"))),
   ]
   for name in model.computers {
@@ -26,6 +27,14 @@ pub fn about_inventory(office: Office) -> Exchanges {
   for name in model.counters {
     fields = office.counters.get(name).map(it => "required={it.0} desks={it.1.join(",")}")
     exchanges.push(shown("counter", name, fields))
+  }
+
+  for name in model.freezes {
+    fields = office.freezes.get(name).map(it => {
+      "first={it.first} last={it.last} computers={it.named.sorted().join(",")}"
+    })
+
+    exchanges.push(shown("freeze", name, fields))
   }
 
   exchanges

@@ -86,8 +86,9 @@ const reports: List<Text> = [
 
 fn every_query() -> List<Text> {
   reports
-    + ["COMPUTERS", "GROUPS", "COUNTERS", "FINDINGS"].map(catalog => "LIST {catalog}")
+    + ["COMPUTERS", "GROUPS", "COUNTERS", "FINDINGS", "FREEZES"].map(catalog => "LIST {catalog}")
     + model.computers.map(name => "SHOW COMPUTER {name}")
     + model.groups.map(name => "SHOW GROUP {name}")
     + model.counters.map(name => "SHOW COUNTER {name}")
+    + model.freezes.map(name => "SHOW FREEZE {name}")
 }

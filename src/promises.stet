@@ -126,13 +126,15 @@ pub spec fn has_recorded(state: State, change: Edit) -> Bool {
     :group(name, members) => state.groups.row(name) is some(it) and it.members == members
     :counter(name, required, desks) =>
       state.counters.row(name) is some(it) and it.required == required and it.desks == desks
+    :freeze(name, freeze) => state.freezes.row(name) == some(freeze)
     :remove_computer(name) => state.computers.row(name) is none
     :remove_group(name) => state.groups.row(name) is none
     :remove_counter(name) => state.counters.row(name) is none
+    :remove_freeze(name) => state.freezes.row(name) is none
   }
 }
 
-// Every computer, finding, group and counter is as it was, except the one that the edit is about.
+// Every computer, finding, group, counter and freeze is as it was, except the one that's edited.
 pub spec fn keeps_the_rest(before: State, after: State, change: Edit) -> Bool {
   match change {
     :computer(name, _) | :remove_computer(name) => after.computers.differs_only_at(
@@ -150,6 +152,8 @@ pub spec fn keeps_the_rest(before: State, after: State, change: Edit) -> Bool {
     :counter(name, _, _) | :remove_counter(name) => after.counters.differs_only_at(
       before.counters, name,
     ) and identical(after, State { ..before, counters: after.counters })
+    :freeze(name, _) | :remove_freeze(name) => after.freezes.differs_only_at(before.freezes, name)
+      and identical(after, State { ..before, freezes: after.freezes })
   }
 }
 

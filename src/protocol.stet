@@ -5,8 +5,8 @@ import ./limits
 import ./names { Name, Names, Need }
 import ./rejection { Rejection }
 import ./schedule { Withdrawal }
-import ./state { Finding }
-import ./weeks { Week }
+import ./state { Finding, Freeze }
+import ./weeks { Period, Week }
 
 pub type Request =
   | record(Edit)
@@ -22,6 +22,7 @@ pub type Query =
   | computer(Name)
   | group(Name)
   | counter(Name)
+  | freeze(Name)
   | list(Catalog)
   | assumed
   | ready
@@ -30,7 +31,7 @@ pub type Query =
   | draft
   | waves
 
-pub type Catalog = computers | groups | counters | findings
+pub type Catalog = computers | groups | counters | findings | freezes
 
 // Returns the token, which keeps its case.
 pub fn parse_login(line: [u8]) -> Text? {
@@ -64,13 +65,17 @@ pub fn parse(line: [u8]) -> Request {
         parse_names(words[3..]),
       )
     )
+    ["freeze", name, first, last, ..] =>
+      :record(:freeze(parse_name(name), parse_freeze(first, last, words[4..])))
     ["remove", "computer", name] => :record(:remove_computer(parse_name(name)))
     ["remove", "group", name] => :record(:remove_group(parse_name(name)))
     ["remove", "counter", name] => :record(:remove_counter(parse_name(name)))
+    ["remove", "freeze", name] => :record(:remove_freeze(parse_name(name)))
     ["list", word] if Catalog.from_name(word) is some(catalog) => :query(:list(catalog))
     ["show", "computer", name] => :query(:computer(parse_name(name)))
     ["show", "group", name] => :query(:group(parse_name(name)))
     ["show", "counter", name] => :query(:counter(parse_name(name)))
+    ["show", "freeze", name] => :query(:freeze(parse_name(name)))
     ["assume", _, ..] => :assume(parse_needs(words[1..]))
     ["retract", _, ..] => :retract(parse_needs(words[1..]))
     ["reset"] => :reset
@@ -94,12 +99,13 @@ pub fn parse(line: [u8]) -> Request {
 
 table usage(command: Str) -> Str? {
   "computer" => "COMPUTER name [need...]"
-  "show"     => "SHOW COMPUTER|GROUP|COUNTER name"
+  "show"     => "SHOW COMPUTER|GROUP|COUNTER|FREEZE name"
   "finding"  => "FINDING need compatible|incompatible|untested"
   "group"    => "GROUP name computer..."
   "counter"  => "COUNTER name required computer..."
-  "remove"   => "REMOVE COMPUTER|GROUP|COUNTER name"
-  "list"     => "LIST COMPUTERS|GROUPS|COUNTERS|FINDINGS"
+  "freeze"   => "FREEZE name first-week last-week [computer...]"
+  "remove"   => "REMOVE COMPUTER|GROUP|COUNTER|FREEZE name"
+  "list"     => "LIST COMPUTERS|GROUPS|COUNTERS|FINDINGS|FREEZES"
   "assume"   => "ASSUME need..."
   "retract"  => "RETRACT need..."
   "reset"    => "RESET"
@@ -142,6 +148,13 @@ fn parse_number(word: Str, low: Size, high: Size) -> Size {
 fn parse_week(word: Str) -> Week {
   if time.Date.read(word) is some(date) and Week.of(date) is some(week) { return week }
   fail Rejection(:bad, "a week is its Monday, as YYYY-MM-DD")
+}
+
+fn parse_freeze(first_word: Str, last_word: Str, named: [Str]) -> Freeze {
+  (first, last) = (parse_week(first_word), parse_week(last_word))
+  if last < first { fail Rejection(:bad, "the last week is before the first") }
+  computers: List<Name> = if named.is_empty() { [] } else { parse_names(named) }
+  Freeze { period: Period { first, last }, computers }
 }
 
 fn parse_calendar(first: Str, count: Str) -> List<Week> {

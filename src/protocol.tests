@@ -19,6 +19,12 @@ test "a word that's missing, extra or misspelled is refused, and never guessed a
     "COUNTER front a b",
     "COUNTER front -1 a",
     "REMOVE GROUP tax pay",
+    "FREEZE x 2030-01-07",
+    "FREEZE x 2030-01-07 a",
+    "FREEZE x 2030-01-07 2030-01-15",
+    "FREEZE x 2030-01-07 2029-12-31",
+    "FREEZE 2030-01-07 2030-01-14",
+    "REMOVE FREEZE",
     "PLAN 2030-01-07 521 1",
     "PLAN 2030-01-07 1 0",
     "COMMIT",

@@ -4,7 +4,7 @@ pub type Reason =
   | unknown       // There's no such command.
   | bad           // The arguments are malformed or out of range.
   | missing       // Something that the request names doesn't exist.
-  | in_use        // The computer is in a group or at a counter.
+  | in_use        // The computer is in a group, at a counter or named by a freeze.
   | understaffed  // A counter would have too few working desks.
   | divided       // A group wouldn't move together.
   | not_ready     // A computer has a need that hasn't been found compatible.

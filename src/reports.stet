@@ -16,10 +16,16 @@ pub fn answer(state: State, session: Session, query: Query) -> Text {
       counter = state.counter(name)
       "OK required={counter.required} desks={commas(counter.desks)}"
     }
+    :freeze(name) => {
+      freeze = state.freeze(name)
+      period = freeze.period
+      "OK first={period.first} last={period.last} computers={commas(freeze.computers)}"
+    }
     :list(:computers) => listing(state.computers.all().keys())
     :list(:groups) => listing(state.groups.all().keys())
     :list(:counters) => listing(state.counters.all().keys())
     :list(:findings) => listing(state.findings.all().map(row => "{row.key()}={row.value().name}"))
+    :list(:freezes) => listing(state.freezes.all().keys())
     :assumed => listing(session.assumed.keys().sorted())
     :ready => list_ready(readiness.ready_clusters(state, session.assumed))
     :newly_ready => list_ready(

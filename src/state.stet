@@ -5,7 +5,7 @@ import server/store
 import ./names { Name, Names, Need }
 import ./promises
 import ./rejection { Rejection }
-import ./weeks { Week }
+import ./weeks { Period, Week }
 
 pub data Computer { needs: List<Need> }
 
@@ -40,6 +40,21 @@ pub CounterIndexes is store.Indexes<Name, Counter> {
   }
 }
 
+// Weeks in which some computers can't move. With none named, it covers the whole office, including
+// computers that are added later.
+pub data Freeze { period: Period, computers: List<Name> }
+pub data FreezeIndexes { computer: store.Index<Name> }
+
+pub FreezeIndexes is store.Indexes<Name, Freeze> {
+  fn add_keys(edit self, _name: Name, freeze: Freeze) {
+    claim every key: Name {
+      @computer.has(key) == ((old @computer).has(key) or freeze.computers.has(key))
+    }
+
+    for computer in freeze.computers { @computer.add(computer) }
+  }
+}
+
 pub data BookingIndexes { week: store.Index<Week> }
 
 pub BookingIndexes is store.Indexes<Name, Week> {
@@ -54,6 +69,7 @@ pub data State {
   findings: store.Table<Need, Finding> = store.Table(),
   groups: store.Table<Name, Group, store.InMemory, GroupIndexes> = store.Table(),
   counters: store.Table<Name, Counter, store.InMemory, CounterIndexes> = store.Table(),
+  freezes: store.Table<Name, Freeze, store.InMemory, FreezeIndexes> = store.Table(),
   // The committed waves, as the week of each computer that's in one.
   bookings: store.Table<Name, Week, store.InMemory, BookingIndexes> = store.Table(),
 }
@@ -97,6 +113,10 @@ pub fn State.counter(self, name: Name) -> Counter {
   @counters.get(name) else fail Rejection(:missing, "no counter {name}")
 }
 
+pub fn State.freeze(self, name: Name) -> Freeze {
+  @freezes.get(name) else fail Rejection(:missing, "no freeze {name}")
+}
+
 pub fn State.groups_of(self, computer: Name) -> List<Name> {
   claim every name: Name {
     result.has(name) == (@groups.row(name) is some(group) and group.members.has(computer))
@@ -107,6 +127,10 @@ pub fn State.groups_of(self, computer: Name) -> List<Name> {
 
 pub fn State.counter_of(self, computer: Name) -> Name? {
   @counters.all_with_key(it => it.desk, computer).keys().first()
+}
+
+pub fn State.freezes_naming(self, computer: Name) -> List<Name> {
+  @freezes.all_with_key(it => it.computer, computer).keys()
 }
 
 pub fn State.booked_in(self, week: Week) -> List<Name> {

@@ -4,6 +4,9 @@ import ./rejection { Rejection }
 // A week goes by the date of its Monday.
 pub type Week = time.Date where it.weekday() == 1
 
+// A run of weeks, with both ends included.
+pub data Period { first: Week, last: Week } where first <= last
+
 // Returns none if the calendar ends first.
 pub fn consecutive(first: Week, count: Size) -> List<Week>? {
   var found = List<Week>()
