@@ -41,7 +41,7 @@ pub fn apply(edit state: State, change: Edit, today: time.Date) {
     :finding(need, finding) => put_finding(edit state, need, finding)
     :group(name, members) => put_group(edit state, name, members)
     :counter(name, required, desks) => put_counter(edit state, name, required, desks, today)
-    :freeze(name, freeze) => put_freeze(edit state, name, freeze)
+    :freeze(name, freeze) => put_freeze(edit state, name, freeze, today)
     :remove_computer(name) => remove_computer(edit state, name)
     :remove_group(name) => {
       _ = state.group(name)
@@ -131,8 +131,9 @@ fn put_counter(edit state: State, name: Name, required: Size, desks: Names, toda
   state.counters.put(name, counter)
 }
 
-fn put_freeze(edit state: State, name: Name, freeze: Freeze) {
+fn put_freeze(edit state: State, name: Name, freeze: Freeze, today: time.Date) {
   check_computers_exist(state, freeze.computers)
+  safety.check_spares_waves(state, name, freeze, today)
   state.freezes.put(name, freeze)
   check_limit(state.freezes.size(), limits.max_freezes, "freezes")
   for computer in freeze.computers {

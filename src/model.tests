@@ -89,12 +89,19 @@ pub fn Office.faults(self) -> List<Text> {
     }
 
     if not @is_over(week) and not @short_counters(wave).is_empty() { faults.push("understaffed") }
+    if not @is_over(week) and @is_frozen(wave, week) { faults.push("frozen") }
   }
 
   faults
 }
 
 pub fn Office.is_over(self, week: Text) -> Bool { weeks[..@day / 7].has(week) }
+
+pub fn Office.is_frozen(self, some_computers: [Text], week: Text) -> Bool {
+  some_computers.any(computer => @freezes.values().any(it => {
+    it.first <= week <= it.last and (it.named.is_empty() or it.named.has(computer))
+  }))
+}
 
 pub fn Office.short_counters(self, away: [Text]) -> List<Text> {
   @counters.keys().filter(name => {

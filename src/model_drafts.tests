@@ -54,7 +54,8 @@ fn rank(office: Office, computer: Text) -> (Bool, Bool, Int) {
 fn Draft.excuses(self, office: Office, cluster: [Text]) -> List<Text> {
   short = office.short_counters(cluster)
   if not short.is_empty() { return short.map(name => "counter:{name}") }
-  if cluster.size > @max_size { ["too_large"] } else { ["no_room"] }
+  if cluster.size > @max_size { return ["too_large"] }
+  if @calendar.all(week => office.is_frozen(cluster, week)) { ["frozen"] } else { ["no_room"] }
 }
 
 fn field(row: Str, key: Str) -> Text { row.words().filter_map(it => it.strip_prefix("{key}="))[0] }

@@ -3,7 +3,7 @@ import ./clusters { Cluster }
 import ./names { Name }
 import ./readiness { Basis, Ready }
 import ./state { State }
-import ./weeks { Week }
+import ./weeks { Period, Week }
 
 pub data Draft { waves: List<Wave> = [], left_out: List<LeftOut> = [] }
 
@@ -15,18 +15,22 @@ pub data LeftOut { cluster: Cluster, obstacle: Obstacle }
 pub type Obstacle =
   | too_large      // It's larger than a whole wave.
   | counter(Name)  // It has more of this counter's desks than the counter can ever spare.
+  | frozen         // It's frozen in every week of the plan.
   | no_room        // It would fit in an empty week.
 
-// Gives each cluster the first week that has room for it. That's quick, but may not use the fewest
-// weeks possible.
+// Gives each cluster the first week that has room for it and isn't frozen. That's quick, but may
+// not use the fewest weeks possible.
 pub fn pack(state: State, ready: [Ready], calendar: [Week], max_size: Size) -> Draft {
-  var slots = calendar.map(week => Slot(state, week, max_size)), left_out = List<LeftOut>()
+  closed = state.office_wide_freezes().map(name => state.period_of(name))
+  open_weeks = calendar.filter(week => not closed.any(it => it.has(week)))
+  var slots = open_weeks.map(week => Slot(state, week, max_size)), left_out = List<LeftOut>()
   for candidate in in_packing_order(ready.map(it => Candidate(state, it))) {
-    if slots.find_where(slot => slot.has_room_for(candidate)) is some(at) {
-      slots[at].add(candidate)
-    } else {
-      left_out.push(LeftOut { cluster: candidate.cluster, obstacle: candidate.obstacle(max_size) })
+    at = find_slot(state, slots, candidate, max_size) catch obstacle {
+      left_out.push(LeftOut { cluster: candidate.cluster, obstacle })
+      continue
     }
+
+    slots[at].add(candidate)
   }
 
   Draft { waves: slots.map(slot => slot.wave).filter(wave => wave.computers.size > 0), left_out }
@@ -36,6 +40,32 @@ pub fn pack(state: State, ready: [Ready], calendar: [Week], max_size: Size) -> D
 // which a counter may release only a few at a time, and then the largest.
 fn in_packing_order(candidates: [Candidate]) -> List<Candidate> {
   candidates.sorted_by(it => (it.basis is :assumed, it.demands.is_empty(), -it.size()))
+}
+
+// Fails with the first obstacle that applies.
+fn find_slot(state: State, slots: [Slot], candidate: Candidate, max_size: Size) -> Int {
+  if candidate.demands.first_where(it => it.desks > it.spare) is some(demand) {
+    fail Obstacle.counter(demand.counter)
+  }
+
+  if candidate.size() > max_size { fail Obstacle.too_large }
+
+  frozen = frozen_periods(state, candidate.cluster)
+  var obstacle = Obstacle.frozen
+  for at, slot in slots {
+    if frozen.any(it => it.has(slot.wave.week)) { continue }
+    if slot.has_room_for(candidate) { return at }
+    obstacle = :no_room
+  }
+
+  fail obstacle
+}
+
+// The periods of the freezes that name any of the cluster's computers.
+fn frozen_periods(state: State, cluster: Cluster) -> List<Period> {
+  var freezes = Set<Name>()
+  for computer in cluster.computers { freezes.extend(state.freezes_naming(computer)) }
+  freezes.map(name => state.period_of(name))
 }
 
 // ## A cluster to place
@@ -56,14 +86,6 @@ fn Candidate.new(state: State, ready: Ready) -> Candidate {
 
 fn Candidate.size(self) -> Size { @cluster.computers.size }
 
-fn Candidate.obstacle(self, max_size: Size) -> Obstacle {
-  if @demands.first_where(it => it.desks > it.spare) is some(demand) {
-    return :counter(demand.counter)
-  }
-
-  if @size() > max_size { :too_large } else { :no_room }
-}
-
 fn desks_by_counter(state: State, computers: [Name]) -> Map<Name, Int> {
   var desks = Map<Name, Int>()
   for computer in computers {
@@ -75,7 +97,8 @@ fn desks_by_counter(state: State, computers: [Name]) -> Map<Name, Int> {
 
 // ## A week that's being filled
 
-// Both counts include what's already committed for the week.
+// A week in which the whole office is frozen has no slot. Both counts include what's already
+// committed for the week.
 type Slot { wave: Wave, moving: Int, desks_out: Map<Name, Int> }
 
 fn Slot.new(state: State, week: Week, max_size: Size) -> Slot {

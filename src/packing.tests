@@ -44,6 +44,34 @@ test "an assumed fix doesn't displace a computer that's really ready" {
   })
 }
 
+test "a group waits out the freezes of all its computers, and frozen weeks count in the plan" {
+  with_server(() => {
+    record(["FREEZE all 2030-01-14 2030-01-14"])
+    record_computers("a b c")
+    record([
+      "GROUP tax a b",
+      "FREEZE x 2020-01-06 2030-01-07 a",
+      "FREEZE y 2030-01-21 2030-01-21 b",
+    ])
+    lone = "OK 2\nweek=2030-01-07 basis=tested computers=c"
+    expect send("bo", "PLAN 2030-01-07 4 3") == "{lone}\nweek=2030-01-28 basis=tested computers=a,b"
+    expect send("bo", "PLAN 2030-01-07 3 3") == "{lone}\nleft_out=frozen groups=tax computers=a,b"
+    expect send("bo", "PLAN 2030-01-07 3 1")
+      == "{lone}\nleft_out=too_large groups=tax computers=a,b"
+  })
+}
+
+test "a computer whose only unfrozen week is full has no room" {
+  with_server(() => {
+    record(["COMPUTER a", "COMPUTER b", "FREEZE x 2030-01-14 2030-01-14 {each("", "b")}"])
+    expect send("ann", "PLAN 2030-01-07 2 1") == """
+      OK 2
+      week=2030-01-07 basis=tested computers=a
+      left_out=no_room groups= computers=b
+      """
+  })
+}
+
 test "a plan starts on a Monday, in a week that isn't over" {
   with_server(() => {
     expect send("ann", "PLAN 2030-01-08 1 1") == "ERR bad a week is its Monday, as YYYY-MM-DD"

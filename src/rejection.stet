@@ -10,6 +10,7 @@ pub type Reason =
   | not_ready     // A computer has a need that hasn't been found compatible.
   | booked        // The computer is in a committed wave.
   | full          // The week would have more computers than its plan allows.
+  | frozen        // A committed wave would have a computer that's frozen in its week.
   | past          // The week is over.
   | limit         // The request would exceed a quota.
 

@@ -88,6 +88,7 @@ fn describe_left_out(left_out: LeftOut) -> Text {
   reason: Text = match left_out.obstacle {
     :too_large => "too_large"
     :counter(name) => "counter:{name}"
+    :frozen => "frozen"
     :no_room => "no_room"
   }
 

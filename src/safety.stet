@@ -2,10 +2,11 @@
 // assumptions can reach them.
 import time
 import ./names { Name, Need }
+import ./packing { Wave }
 import ./promises
 import ./rejection { Rejection }
-import ./state { Computer, Counter, Group, State }
-import ./weeks
+import ./state { Computer, Counter, Freeze, Group, State }
+import ./weeks { Week }
 
 // The first of a computer's needs that hasn't been found compatible.
 pub fn first_unmet_need(state: State, computer: Computer) -> Need? {
@@ -56,4 +57,39 @@ pub fn check_all_staffed(state: State, today: time.Date) {
   for (name, counter) in state.counters.all().to_list() {
     check_staffed(state, name, counter, today)
   }
+}
+
+// Fails if the freeze would catch a computer of a committed wave whose week isn't over.
+pub fn check_spares_waves(state: State, name: Name, freeze: Freeze, today: time.Date) {
+  computers = if freeze.computers.is_empty() {
+    state.booked_between(max(freeze.period.first, today.monday()), freeze.period.last)
+  } else {
+    freeze.computers
+  }
+
+  for computer in computers {
+    week = state.bookings.get(computer) else continue
+    if freeze.period.has(week) and not weeks.is_over(week, today) {
+      fail frozen(computer, week, name)
+    }
+  }
+}
+
+pub fn check_unfrozen(state: State, waves: [Wave]) {
+  office_wide = state.office_wide_freezes()
+  for wave in waves {
+    on_everyone = first_in_force(state, office_wide, wave.week)
+    for computer in wave.computers {
+      freeze = on_everyone else first_in_force(state, state.freezes_naming(computer), wave.week)
+      if freeze is some(name) { fail frozen(computer, wave.week, name) }
+    }
+  }
+}
+
+fn first_in_force(state: State, freezes: [Name], week: Week) -> Name? {
+  freezes.first_where(name => state.period_of(name).has(week))
+}
+
+fn frozen(computer: Name, week: Week, freeze: Name) -> Rejection {
+  Rejection(:frozen, "{computer} would move in the week of {week} despite freeze {freeze}")
 }

@@ -48,6 +48,7 @@ pub fn commit(edit state: State, waves: [Wave], today: time.Date) {
 
   safety.check_all_whole(state)
   safety.check_all_staffed(state, today)
+  safety.check_unfrozen(state, waves)
 }
 
 fn book_wave(edit state: State, wave: Wave, today: time.Date) {

@@ -34,6 +34,14 @@ test "a draft is checked against what has changed since" {
       ("COUNTER x 1 a b", "understaffed counter x would be short in the week of 2030-01-07"),
       ("COMPUTER c device:pen", "not_ready c needs device:pen, which is untested"),
       ("REMOVE COMPUTER c", "missing no computer c"),
+      (
+        "FREEZE x 2030-01-14 2030-01-21",
+        "frozen c would move in the week of 2030-01-14 despite freeze x",
+      ),
+      (
+        "FREEZE x 2029-12-31 2030-01-07 b c",
+        "frozen b would move in the week of 2030-01-07 despite freeze x",
+      ),
     )
     expect send("bo", change) == "OK"
     expect send("ann", "COMMIT ALL") == "ERR {refusal}"
@@ -122,6 +130,7 @@ test "when a commit races with an edit that rules it out, only one goes through"
     record_computers("a")
     plan("ann", "2030-01-07 1 1")
     short = "ERR understaffed counter x would be short in the week of 2030-01-07"
+    frozen = "ERR frozen a would move in the week of 2030-01-07 despite freeze x"
     (change, if_commit_wins, if_edit_wins) = each(
       (
         "REMOVE COMPUTER a",
@@ -129,6 +138,8 @@ test "when a commit races with an edit that rules it out, only one goes through"
         "ERR missing no computer a",
       ),
       ("COUNTER x 1 a", short, short),
+      ("FREEZE x 2030-01-07 2030-01-07", frozen, frozen),
+      ("FREEZE x 2030-01-07 2030-01-07 a", frozen, frozen),
     )
     requests = [("ann", "COMMIT ALL"), ("bo", change)]
     replies = simulate(only: [], () => tasks.map(requests, ((who, line)) => send(who, line)))
@@ -183,6 +194,38 @@ test "if the clock goes back into a week that's short of desks, nothing commits 
       == "ERR understaffed counter x would be short in the week of 2030-01-07"
     expect send("ann", "WITHDRAW COMPUTER a") == "OK withdrawn=1"
     expect send("ann", "COMMIT ALL") == "OK booked=1"
+  })
+}
+
+test "a committed wave can't be frozen until its Sunday ends" {
+  with_server(() => {
+    record_computers("a b c")
+    plan("ann", "2030-01-07 2 1")
+    expect send("ann", "COMMIT ALL") == "OK booked=2"
+    named = each("", "a b c")
+    record([
+      "FREEZE before 2020-01-06 2029-12-31 {named}",
+      "FREEZE after 2030-01-21 9999-12-27 {named}",
+    ])
+
+    move_clock(day * 14 - 1m)
+    freeze = "FREEZE x 2030-01-07 2030-01-14 {named}"
+    expect send("bo", freeze)
+      == "ERR frozen b would move in the week of 2030-01-14 despite freeze x"
+    move_clock(1m)
+    expect send("bo", freeze) == "OK"
+  })
+}
+
+test "if the clock goes back into a wave's frozen week, other waves still commit" {
+  with_server(() => {
+    record_computers("a b")
+    plan("ann", "2030-01-07 2 1")
+    expect send("ann", "COMMIT 2030-01-07") == "OK booked=1"
+    move_clock(day * 7)
+    record(["FREEZE x 2030-01-07 2030-01-07"])
+    move_clock(day * -7)
+    expect send("ann", "COMMIT 2030-01-14") == "OK booked=1"
   })
 }
 

@@ -133,10 +133,23 @@ pub fn State.freezes_naming(self, computer: Name) -> List<Name> {
   @freezes.all_with_key(it => it.computer, computer).keys()
 }
 
+pub fn State.office_wide_freezes(self) -> List<Name> {
+  @freezes.all().keys().filter(name => @freezes.read(name, it => it.computers.size) == 0)
+}
+
+// For a name that came from the State itself. Unlike `freeze`, it doesn't copy the computers.
+pub fn State.period_of(self, freeze: Name) -> Period {
+  @freezes.read(freeze, it => it.period) else panic("only a recorded freeze is looked up")
+}
+
 pub fn State.booked_in(self, week: Week) -> List<Name> {
   claim promises.is_wave_of(self, week, result)
 
   @bookings.all_with_key(it => it.week, week).keys()
+}
+
+pub fn State.booked_between(self, first: time.Date, last: Week) -> List<Name> {
+  @bookings.all_by(it => it.week).from(first).through(last).keys()
 }
 
 pub fn State.check_unbooked(self, computer: Name) {

@@ -7,6 +7,8 @@ pub type Week = time.Date where it.weekday() == 1
 // A run of weeks, with both ends included.
 pub data Period { first: Week, last: Week } where first <= last
 
+pub fn Period.has(self, week: Week) -> Bool { @first <= week <= @last }
+
 // Returns none if the calendar ends first.
 pub fn consecutive(first: Week, count: Size) -> List<Week>? {
   var found = List<Week>()
