@@ -61,6 +61,14 @@ pub fn respond(edit session: Session, request: Request) -> Text
       session.retract(fixes)
       "OK"
     }
+    :pin(computer, week) => {
+      session.pin(database.state(), computer, week, time.date(Clock.now()))
+      "OK"
+    }
+    :unpin(computer) => {
+      session.unpin(computer)
+      "OK"
+    }
     :reset => {
       session.reset()
       "OK"

@@ -2,7 +2,7 @@
 import server/scenarios { close, day, kill, move_clock, power_loss, send_sigterm, start }
 import ./dice { Dice }
 import ./helpers { send, send_unanswered, sign_in, with_server }
-import ./model { Edit, Office }
+import ./model { Edit, Office, Pins }
 import ./model_drafts { Draft }
 import ./model_replies { Exchanges }
 
@@ -12,7 +12,7 @@ test "the server agrees with the model" (seed: u64) with scenarios {
     sign_in("ann again")
     var planners = [Planner("ann", "ann"), Planner("bo", "bo"), Planner("ann again", "ann")]
     for change in trial.dice.inventory() { trial.record(planners[0], change) }
-    for _ in 0..120 {
+    for _ in 0..150 {
       match trial.dice.below(60) {
         0 => {
           trial.restart()
@@ -36,6 +36,7 @@ type Planner {
   connection: Text,
   name: Text,
   assumed: List<Text> = [],
+  pins: Pins = Map(),
   draft: Draft = Draft {},
   open_load: List<Edit>? = none,
 }
@@ -68,7 +69,7 @@ fn Trial.step(edit self, edit planner: Planner) {
   if planner.open_load.take() is some(changes) {
     if @dice.below(6) == 0 { planner.reconnect() } else { @end_load(planner, changes) }
   } else {
-    match @dice.below(40) {
+    match @dice.below(50) {
       0..=12 => @record(planner, @dice.change())
       13 | 14 => @begin_load(edit planner)
       15..=18 => @withdraw(planner)
@@ -76,7 +77,9 @@ fn Trial.step(edit self, edit planner: Planner) {
       22 | 23 => @retract(edit planner)
       24..=29 => @plan(edit planner)
       30..=37 => @commit(edit planner)
-      38 => planner.reset()
+      38..=45 => @pin(edit planner)
+      46 | 47 => @unpin(edit planner)
+      48 => planner.reset()
       else => planner.reconnect()
     }
   }
@@ -87,6 +90,7 @@ fn Trial.step(edit self, edit planner: Planner) {
 fn Trial.compare_reports(edit self, planner: Planner) {
   if planner.open_load is not none { return }
   planner.check([("DRAFT", model_replies.listing(planner.draft.rows))])
+  planner.check([("PINS", model_replies.pins(planner.pins))])
   planner.check(model_replies.about_migration(@office, planner.assumed))
   planner.check(model_replies.about_inventory(@office).filter(_ => @dice.below(12) == 0))
 }
@@ -164,6 +168,26 @@ fn Trial.retract(edit self, edit planner: Planner) {
   are_assumed = fixes.all(fix => planner.assumed.has(fix))
   if planner.attempt("RETRACT {fixes.join(" ")}", fault_if(not are_assumed, "missing")) {
     planner.assumed.retain(it => not fixes.has(it))
+  }
+}
+
+// Most pins are near the present, where the plans are.
+fn Trial.pin(edit self, edit planner: Planner) {
+  computer = @dice.computer()
+  near = model.weeks[@office.day / 7..].first_items(2)
+  week = @dice.one_of(if @dice.below(4) == 0 { model.weeks } else { near })
+  faults = fault_if(not @office.uses.has(computer), "missing")
+    + fault_if(@office.week_of(computer) is not none, "booked")
+    + fault_if(@office.is_over(week), "past")
+  if planner.attempt("PIN {computer} {week}", faults.first_items(1)) {
+    planner.pins[computer] = week
+  }
+}
+
+fn Trial.unpin(edit self, edit planner: Planner) {
+  computer = @dice.one_of(planner.pins.keys() + [@dice.computer()])
+  if planner.attempt("UNPIN {computer}", fault_if(not planner.pins.has(computer), "missing")) {
+    planner.pins.swap_remove(computer)
   }
 }
 

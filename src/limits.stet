@@ -18,3 +18,4 @@ pub const max_weeks_per_plan = 520
 // The owner chose these.
 pub const max_freezes = 1_000
 pub const max_freezes_per_computer = 20
+pub const max_pins = 20_000

@@ -24,6 +24,9 @@ pub data Office {
 
 pub data Freeze { first: Text, last: Text, named: List<Text> }
 
+// Each pinned computer's week.
+pub type Pins = Map<Text, Text>
+
 pub type Edit =
   | computer(name: Text, uses: List<Text>)
   | finding(need: Text, finding: Text)

@@ -1,5 +1,5 @@
 // The exact reply that the model expects to each query.
-import ./model { Office }
+import ./model { Office, Pins }
 
 // Each is a request and its reply.
 pub type Exchanges = List<(Text, Text)>
@@ -68,6 +68,10 @@ pub fn about_migration(office: Office, assumed: [Text]) -> Exchanges {
     ("BLOCKERS 2", listing(ranking.first_items(2))),
     ("WAVES", list_waves(office)),
   ]
+}
+
+pub fn pins(pinned: Pins) -> Text {
+  listing(model.computers.filter_map(it => pinned.get(it).map(week => "computer={it} week={week}")))
 }
 
 pub fn basis(office: Office, computers: [Text]) -> Text {

@@ -5,6 +5,9 @@ import ./readiness { Basis, Ready }
 import ./state { State }
 import ./weeks { Period, Week }
 
+// The week that a planner has chosen for each of some computers.
+pub type Pins = Map<Name, Week>
+
 pub data Draft { waves: List<Wave> = [], left_out: List<LeftOut> = [] }
 
 // `max_size` is the most computers that may move in the week.

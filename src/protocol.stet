@@ -13,6 +13,8 @@ pub type Request =
   | query(Query)
   | assume(List<Need>)
   | retract(List<Need>)
+  | pin(computer: Name, week: Week)
+  | unpin(computer: Name)
   | reset
   | plan(calendar: List<Week>, max_size: Size)
   | commit(week: Week?)  // With none, the whole draft.
@@ -25,6 +27,7 @@ pub type Query =
   | freeze(Name)
   | list(Catalog)
   | assumed
+  | pins
   | ready
   | newly_ready
   | blockers(count: Size?)
@@ -80,6 +83,9 @@ pub fn parse(line: [u8]) -> Request {
     ["retract", _, ..] => :retract(parse_needs(words[1..]))
     ["reset"] => :reset
     ["assumed"] => :query(:assumed)
+    ["pin", computer, week] => :pin(parse_name(computer), parse_week(week))
+    ["unpin", computer] => :unpin(parse_name(computer))
+    ["pins"] => :query(:pins)
     ["ready"] => :query(:ready)
     ["ready", "new"] => :query(:newly_ready)
     ["blockers"] => :query(:blockers(none))
@@ -110,6 +116,9 @@ table usage(command: Str) -> Str? {
   "retract"  => "RETRACT need..."
   "reset"    => "RESET"
   "assumed"  => "ASSUMED"
+  "pin"      => "PIN computer week"
+  "unpin"    => "UNPIN computer"
+  "pins"     => "PINS"
   "ready"    => "READY [NEW]"
   "blockers" => "BLOCKERS [count]"
   "plan"     => "PLAN first-week weeks computers-per-week"

@@ -25,6 +25,11 @@ test "a word that's missing, extra or misspelled is refused, and never guessed a
     "FREEZE x 2030-01-07 2029-12-31",
     "FREEZE 2030-01-07 2030-01-14",
     "REMOVE FREEZE",
+    "PIN a",
+    "PIN a 2030-01-08",
+    "PIN a b 2030-01-07",
+    "UNPIN",
+    "PINS a",
     "PLAN 2030-01-07 521 1",
     "PLAN 2030-01-07 1 0",
     "COMMIT",

@@ -1,7 +1,7 @@
 // Words the replies to queries. A row is a line of KEY=VALUE words, and a value may be a list.
 import ./clusters { Cluster }
 import ./names { Name }
-import ./packing { Draft, LeftOut }
+import ./packing { Draft, LeftOut, Pins }
 import ./protocol { Query }
 import ./readiness { Ready }
 import ./safety
@@ -27,6 +27,7 @@ pub fn answer(state: State, session: Session, query: Query) -> Text {
     :list(:findings) => listing(state.findings.all().map(row => "{row.key()}={row.value().name}"))
     :list(:freezes) => listing(state.freezes.all().keys())
     :assumed => listing(session.assumed.keys().sorted())
+    :pins => list_pins(session.pins)
     :ready => list_ready(readiness.ready_clusters(state, session.assumed))
     :newly_ready => list_ready(
       readiness.ready_clusters(state, session.assumed).filter(it => it.basis is :assumed)
@@ -46,6 +47,10 @@ fn show_computer(state: State, name: Name) -> Text {
   counter = state.counter_of(name) else ""
   week = state.bookings.get(name).map(it => "{it}") else ""
   "OK week={week} groups={commas(state.groups_of(name))} counter={counter} {by_finding.join(" ")}"
+}
+
+fn list_pins(pins: Pins) -> Text {
+  listing(pins.keys().sorted().map(computer => "computer={computer} week={pins[computer]}"))
 }
 
 fn list_ready(ready: [Ready]) -> Text {

@@ -1,13 +1,16 @@
 // What's private to one planning session. Its connection's task owns it, and it's never saved.
+import time
 import ./limits
-import ./names { Need }
-import ./packing { Draft }
+import ./names { Name, Need }
+import ./packing { Draft, Pins }
 import ./rejection { check_limit, Rejection }
 import ./state { State }
+import ./weeks { Week }
 
 pub type Session {
   pub readonly planner: Text,
   pub readonly assumed: Set<Need> = Set(),
+  pub readonly pins: Pins = Map(),
   pub draft: Draft = Draft {},
 }
 
@@ -30,6 +33,19 @@ pub fn Session.retract(edit self, fixes: [Need]) {
   }
 
   for fix in fixes { @assumed.swap_remove(fix) }
+}
+
+pub fn Session.pin(edit self, state: State, computer: Name, week: Week, today: time.Date) {
+  _ = state.computer(computer)
+  state.check_unbooked(computer)
+  weeks.check_not_over(week, today)
+  if not @pins.has(computer) { check_limit(@pins.size + 1, limits.max_pins, "pins") }
+  @pins[computer] = week
+}
+
+pub fn Session.unpin(edit self, computer: Name) {
+  if not @pins.has(computer) { fail Rejection(:missing, "{computer} isn't pinned") }
+  @pins.swap_remove(computer)
 }
 
 pub fn Session.reset(edit self) { self = Session(@planner) }

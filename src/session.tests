@@ -41,3 +41,20 @@ test "a fix can be assumed only while some computer has the need" {
     expect send("ann", "ASSUMED") == "OK 1\napp:tax"
   })
 }
+
+test "a pin stays listed while its computer is booked or removed, and can still be unpinned" {
+  with_server(() => {
+    record(["COMPUTER a", "COMPUTER b", "PIN b 2030-01-07", "PIN a 2030-01-07", "PIN B 2030-01-14"])
+    record(["REMOVE COMPUTER b"])
+    expect send("bo", "PLAN 2030-01-21 1 1").starts_with("OK 1")
+    expect send("bo", "COMMIT ALL") == "OK booked=1"
+
+    expect send("ann", "PIN a 2030-01-21") == "ERR booked a is in the wave of 2030-01-21"
+    expect send("ann", "PIN b 2030-01-21") == "ERR missing no computer b"
+    expect send("ann", "PINS") == "OK 2\ncomputer=a week=2030-01-07\ncomputer=b week=2030-01-14"
+    expect send("bo", "UNPIN a") == "ERR missing a isn't pinned"
+
+    record(["UNPIN a", "UNPIN b"])
+    expect send("ann", "PINS") == "OK 0"
+  })
+}
