@@ -9,7 +9,6 @@ import ./inventory
 import ./packing
 import ./promises
 import ./protocol { Request }
-import ./readiness
 import ./rejection { Rejection }
 import ./reports
 import ./schedule { Withdrawal }
@@ -76,7 +75,7 @@ pub fn respond(edit session: Session, request: Request) -> Text
     :plan(calendar, max_size) => {
       weeks.check_not_over(calendar[0], time.date(Clock.now()))
       session.draft = study(state => {
-        packing.pack(state, readiness.ready_clusters(state, session.assumed), calendar, max_size)
+        packing.pack(state, session.assumed, session.pins, calendar, max_size)
       })
 
       reports.list_draft(session.draft)

@@ -208,7 +208,8 @@ fn Trial.plan(edit self, edit planner: Planner) {
   }
 
   reply = send(planner.connection, request)
-  planner.draft = Draft { calendar, max_size, rows: reply.lines()[1..].map(row => "{row}") }
+  rows = reply.lines()[1..].map(row => "{row}")
+  planner.draft = Draft { calendar, max_size, pins: planner.pins, rows }
   expect reply == model_replies.listing(planner.draft.rows)
   planner.draft.check(@office, planner.assumed)
 }

@@ -151,7 +151,7 @@ pub fn Office.blockers(self, some_computers: [Text], assumed: [Text]) -> List<Te
   })
 }
 
-fn Office.unbooked(self) -> List<Text> {
+pub fn Office.unbooked(self) -> List<Text> {
   @uses.keys().filter(computer => @week_of(computer) is none).sorted()
 }
 

@@ -1,9 +1,14 @@
 // Judges a draft. The spec doesn't say how ties are broken, so the model doesn't make one itself.
-import ./model { Office }
+import ./model { Office, Pins }
 import ./model_replies
 
 // What was asked for, and the rows of the reply.
-pub data Draft { calendar: List<Text> = [], max_size: Int = 0, rows: List<Text> = [] }
+pub data Draft {
+  calendar: List<Text> = [],
+  max_size: Int = 0,
+  pins: Pins = Map(),
+  rows: List<Text> = [],
+}
 
 // Each wave's week and computers.
 pub fn Draft.waves(self) -> List<(Text, List<Text>)> {
@@ -11,7 +16,15 @@ pub fn Draft.waves(self) -> List<(Text, List<Text>)> {
 }
 
 pub fn Draft.check(self, office: Office, assumed: [Text]) {
-  expect @rows.flat_map(row => computers_in(row)).sorted() == office.ready(assumed)
+  ready = office.ready(assumed)
+  unready =
+    office.unbooked().filter(it => not ready.has(it) and not @pinned_weeks(office, it).is_empty())
+  last_rows = Set.of(unready.map(it => office.linked(it)))
+    .map(it => "left_out=not_ready {model_replies.cluster(office, it)}")
+  expect @rows.last_items(last_rows.size) == last_rows
+
+  ready_rows = @rows[..@rows.size - last_rows.size]
+  expect ready_rows.flat_map(row => computers_in(row)).sorted() == ready
   used_weeks: List<Text> = @waves().map(it => it.0)
   expect used_weeks == @calendar.filter(week => used_weeks.has(week))
 
@@ -21,11 +34,14 @@ pub fn Draft.check(self, office: Office, assumed: [Text]) {
     expect drafted.obeys_rules() and drafted.wave(week).size <= @max_size
     expect @rows[at] == "week={week} {model_replies.basis(office, wave)} computers={wave.join(",")}"
     for computer in wave {
+      expect @pinned_weeks(office, computer).all(it => it == week)
       @check_no_room(office, computer, @calendar.filter(it => it < week))
     }
   }
 
-  for row in @rows[used_weeks.size..] {
+  left_out = ready_rows[used_weeks.size..]
+  expect left_out.map(row => @rank(office, computers_in(row)[0])).is_sorted()
+  for row in left_out {
     cluster = office.linked(computers_in(row)[0])
     expect @excuses(office, cluster)
       .any(it => row == "left_out={it} {model_replies.cluster(office, cluster)}")
@@ -33,29 +49,42 @@ pub fn Draft.check(self, office: Office, assumed: [Text]) {
   }
 }
 
-// A computer is kept out of a week only by what's committed, and by those that rank no lower.
+// A computer is kept out of a week only by its pins, a freeze, what's committed, and those that
+// rank no lower.
 fn Draft.check_no_room(self, office: Office, computer: Text, weeks: [Text]) {
   for week in weeks {
+    if @pinned_weeks(office, computer).any(it => it != week) { continue }
     drafted: List<Text> = @waves().filter(it => it.0 == week).flat_map(it => it.1)
-    ahead = drafted.filter(it => rank(office, it) <= rank(office, computer))
+    ahead = drafted.filter(it => @rank(office, it) <= @rank(office, computer))
     fuller = office.with_wave(week, ahead + office.linked(computer))
     expect not fuller.obeys_rules() or fuller.wave(week).size > @max_size
   }
 }
 
-// Tested groups go first, then those with counter desks, then the largest.
-fn rank(office: Office, computer: Text) -> (Bool, Bool, Int) {
+// The different weeks that are named by the pins of all that must move with this computer.
+fn Draft.pinned_weeks(self, office: Office, computer: Text) -> List<Text> {
+  cluster = office.linked(computer)
+  model.weeks.filter(week => cluster.any(it => @pins.get(it) == week))
+}
+
+// Pinned groups go first. In each lot it's the tested, those with counter desks, then the largest.
+fn Draft.rank(self, office: Office, computer: Text) -> (Bool, Bool, Bool, Int) {
   cluster = office.linked(computer)
   is_tested = office.blockers(cluster, []).is_empty()
   has_desk = office.counters.values().any(((_, desks)) => desks.any(it => cluster.has(it)))
-  (not is_tested, not has_desk, -cluster.size)
+  is_pinned = cluster.any(it => @pins.has(it))
+  (not is_pinned, not is_tested, not has_desk, -cluster.size)
 }
 
 fn Draft.excuses(self, office: Office, cluster: [Text]) -> List<Text> {
   short = office.short_counters(cluster)
   if not short.is_empty() { return short.map(name => "counter:{name}") }
   if cluster.size > @max_size { return ["too_large"] }
-  if @calendar.all(week => office.is_frozen(cluster, week)) { ["frozen"] } else { ["no_room"] }
+  pinned = @pinned_weeks(office, cluster[0])
+  if pinned.size > 1 { return ["pin_conflict"] }
+  if pinned.any(it => not @calendar.has(it)) { return ["pin_outside"] }
+  wanted = if pinned.is_empty() { @calendar } else { pinned }
+  if wanted.all(week => office.is_frozen(cluster, week)) { ["frozen"] } else { ["no_room"] }
 }
 
 fn field(row: Str, key: Str) -> Text { row.words().filter_map(it => it.strip_prefix("{key}="))[0] }

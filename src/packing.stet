@@ -1,7 +1,7 @@
 // Packs ready clusters into a draft of weekly waves.
 import ./clusters { Cluster }
-import ./names { Name }
-import ./readiness { Basis, Ready }
+import ./names { Name, Need }
+import ./readiness { Basis }
 import ./state { State }
 import ./weeks { Period, Week }
 
@@ -15,20 +15,33 @@ pub data Wave { week: Week, max_size: Size, computers: List<Name> = [], basis: B
 
 pub data LeftOut { cluster: Cluster, obstacle: Obstacle }
 
+// A cluster that's left out is given the first of these that applies.
 pub type Obstacle =
-  | too_large      // It's larger than a whole wave.
+  | not_ready      // It's pinned, and isn't ready even with the assumed fixes.
   | counter(Name)  // It has more of this counter's desks than the counter can ever spare.
-  | frozen         // It's frozen in every week of the plan.
+  | too_large      // It's larger than a whole wave.
+  | pin_conflict   // Its pins name different weeks.
+  | pin_outside    // Its pinned week isn't in the plan.
+  | frozen         // It's frozen in its pinned week or, if unpinned, in every week of the plan.
   | no_room        // It would fit in an empty week.
 
-// Gives each cluster the first week that has room for it and isn't frozen. That's quick, but may
-// not use the fewest weeks possible.
-pub fn pack(state: State, ready: [Ready], calendar: [Week], max_size: Size) -> Draft {
-  closed = state.office_wide_freezes().map(name => state.period_of(name))
-  open_weeks = calendar.filter(week => not closed.any(it => it.has(week)))
-  var slots = open_weeks.map(week => Slot(state, week, max_size)), left_out = List<LeftOut>()
-  for candidate in in_packing_order(ready.map(it => Candidate(state, it))) {
-    at = find_slot(state, slots, candidate, max_size) catch obstacle {
+// Gives each ready cluster its pinned week, or if it has no pin, the first week that has room for
+// it and isn't frozen. That's quick, but may not use the fewest weeks possible.
+pub fn pack(
+  state: State,
+  assumed: Set<Need>,
+  pins: Pins,
+  calendar: [Week],
+  max_size: Size,
+) -> Draft {
+  (candidates, unready) = gather(state, assumed, pins)
+  var slots = open_weeks(state, calendar).map(week => Slot(state, week, max_size))
+  var left_out = List<LeftOut>()
+  for candidate in candidates {
+    at = {
+      candidate.check_suits_plan(calendar, max_size)
+      find_slot(state, slots, candidate)
+    } catch obstacle {
       left_out.push(LeftOut { cluster: candidate.cluster, obstacle })
       continue
     }
@@ -36,27 +49,39 @@ pub fn pack(state: State, ready: [Ready], calendar: [Week], max_size: Size) -> D
     slots[at].add(candidate)
   }
 
-  Draft { waves: slots.map(slot => slot.wave).filter(wave => wave.computers.size > 0), left_out }
+  waves = slots.map(slot => slot.wave).filter(wave => wave.computers.size > 0)
+  Draft { waves, left_out: left_out + unready }
 }
 
-// Tested clusters come first, so that an assumption never displaces one. Next are those with desks,
-// which a counter may release only a few at a time, and then the largest.
-fn in_packing_order(candidates: [Candidate]) -> List<Candidate> {
-  candidates.sorted_by(it => (it.basis is :assumed, it.demands.is_empty(), -it.size()))
-}
-
-// Fails with the first obstacle that applies.
-fn find_slot(state: State, slots: [Slot], candidate: Candidate, max_size: Size) -> Int {
-  if candidate.demands.first_where(it => it.desks > it.spare) is some(demand) {
-    fail Obstacle.counter(demand.counter)
+// Returns the ready clusters in packing order, and a row for each other one that has a pin.
+fn gather(state: State, assumed: Set<Need>, pins: Pins) -> (List<Candidate>, List<LeftOut>) {
+  var candidates = List<Candidate>(), unready = List<LeftOut>()
+  for cluster in clusters.waiting(state) {
+    pinned_weeks = cluster.computers.filter_map(computer => pins.get(computer))
+    if readiness.basis_of(state, cluster, assumed) is some(basis) {
+      candidates.push(Candidate(state, cluster, basis, pinned_weeks))
+    } else if not pinned_weeks.is_empty() {
+      unready.push(LeftOut { cluster, obstacle: :not_ready })
+    }
   }
 
-  if candidate.size() > max_size { fail Obstacle.too_large }
+  candidates.sort_by(it => it.rank())
+  (candidates, unready)
+}
 
+// The weeks that no office-wide freeze covers.
+fn open_weeks(state: State, calendar: [Week]) -> List<Week> {
+  closed = state.office_wide_freezes().map(name => state.period_of(name))
+  calendar.filter(week => not closed.any(it => it.has(week)))
+}
+
+fn find_slot(state: State, slots: [Slot], candidate: Candidate) -> Int {
   frozen = frozen_periods(state, candidate.cluster)
   var obstacle = Obstacle.frozen
   for at, slot in slots {
-    if frozen.any(it => it.has(slot.wave.week)) { continue }
+    week = slot.wave.week
+    if candidate.pin() is some(pinned) and pinned != week { continue }
+    if frozen.any(it => it.has(week)) { continue }
     if slot.has_room_for(candidate) { return at }
     obstacle = :no_room
   }
@@ -73,21 +98,42 @@ fn frozen_periods(state: State, cluster: Cluster) -> List<Period> {
 
 // ## A cluster to place
 
-type Candidate { cluster: Cluster, basis: Basis, demands: List<Demand> }
+type Candidate { cluster: Cluster, basis: Basis, demands: List<Demand>, pinned_weeks: List<Week> }
 
 // How many of a counter's desks a cluster has, and how many the counter can do without.
 type Demand { counter: Name, desks: Int, spare: Int }
 
-fn Candidate.new(state: State, ready: Ready) -> Candidate {
-  demands = desks_by_counter(state, ready.cluster.computers).map((name, desks) => {
+fn Candidate.new(state: State, cluster: Cluster, basis: Basis, pinned_weeks: [Week]) -> Candidate {
+  demands = desks_by_counter(state, cluster.computers).map((name, desks) => {
     counter = state.counters.get(name) else panic("an index only has rows that exist")
     Demand { counter: name, desks, spare: counter.desks.size - counter.required }
   })
 
-  Candidate { cluster: ready.cluster, basis: ready.basis, demands }
+  Candidate { cluster, basis, demands, pinned_weeks }
 }
 
 fn Candidate.size(self) -> Size { @cluster.computers.size }
+
+fn Candidate.pin(self) -> Week? { @pinned_weeks.first() }
+
+// Pinned clusters come first. Within each lot, tested ones lead, so that an assumption alone never
+// displaces one. Next are those with desks, which a counter may release only a few at a time, and
+// then the largest.
+fn Candidate.rank(self) -> (Bool, Bool, Bool, Int) {
+  (@pin() is none, @basis is :assumed, @demands.is_empty(), -@size())
+}
+
+// Fails with the first obstacle that's there however empty and unfrozen the weeks are.
+fn Candidate.check_suits_plan(self, calendar: [Week], max_size: Size) {
+  if @demands.first_where(it => it.desks > it.spare) is some(demand) {
+    fail Obstacle.counter(demand.counter)
+  }
+
+  if @size() > max_size { fail Obstacle.too_large }
+  pinned = @pin() else return
+  if @pinned_weeks.any(week => week != pinned) { fail Obstacle.pin_conflict }
+  if not calendar.has(pinned) { fail Obstacle.pin_outside }
+}
 
 fn desks_by_counter(state: State, computers: [Name]) -> Map<Name, Int> {
   var desks = Map<Name, Int>()
@@ -100,8 +146,7 @@ fn desks_by_counter(state: State, computers: [Name]) -> Map<Name, Int> {
 
 // ## A week that's being filled
 
-// A week in which the whole office is frozen has no slot. Both counts include what's already
-// committed for the week.
+// Both counts include what's already committed for the week.
 type Slot { wave: Wave, moving: Int, desks_out: Map<Name, Int> }
 
 fn Slot.new(state: State, week: Week, max_size: Size) -> Slot {

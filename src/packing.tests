@@ -72,6 +72,37 @@ test "a computer whose only unfrozen week is full has no room" {
   })
 }
 
+test "a pinned group is left out for the first reason that applies, until none does" {
+  with_server(() => {
+    record(["COMPUTER a", "COMPUTER b app:tax", "COMPUTER c", "GROUP tax a b c", "COUNTER x 1 a"])
+    record(["PIN a 2030-02-04", "PIN b 2030-01-14", "FREEZE audit 2030-01-14 2030-02-04 b"])
+    for (reason, remedy) in [
+      ("not_ready", "ASSUME app:tax"),
+      ("counter:x", "REMOVE COUNTER x"),
+      ("too_large", "LOAD\nGROUP tax a b\nREMOVE COMPUTER c\nEND"),
+      ("pin_conflict", "UNPIN b"),
+      ("pin_outside", "PIN a 2030-01-14"),
+      ("frozen", "REMOVE FREEZE audit"),
+    ] {
+      expect send("ann", "PLAN 2030-01-07 3 2").starts_with("OK 1\nleft_out={reason} groups=tax ")
+      record([remedy])
+    }
+
+    expect send("ann", "PLAN 2030-01-07 3 2") == "OK 1\nweek=2030-01-14 basis=assumed computers=a,b"
+  })
+}
+
+test "a pin is ignored while its computer is removed, and outlives its week" {
+  with_server(() => {
+    record(["COMPUTER a", "PIN a 2030-01-14", "REMOVE COMPUTER a"])
+    expect send("ann", "PLAN 2030-01-07 2 1") == "OK 0"
+    record(["COMPUTER a"])
+    expect send("ann", "PLAN 2030-01-07 2 1") == "OK 1\nweek=2030-01-14 basis=tested computers=a"
+    scenarios.move_clock(scenarios.day * 14)
+    expect send("ann", "PLAN 2030-01-21 2 1") == "OK 1\nleft_out=pin_outside groups= computers=a"
+  })
+}
+
 test "a plan starts on a Monday, in a week that isn't over" {
   with_server(() => {
     expect send("ann", "PLAN 2030-01-08 1 1") == "ERR bad a week is its Monday, as YYYY-MM-DD"

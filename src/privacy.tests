@@ -1,11 +1,11 @@
-// Plays one story twice. In the second telling, one session also assumes fixes and drafts waves,
-// and every other session has to be sent just the same bytes.
+// Plays one story twice. In the second telling, one session also assumes fixes, pins computers and
+// drafts waves, and every other session has to be sent just the same bytes.
 import server/scenarios
 import ./dice { Dice }
 import ./helpers { send, sign_in, with_server }
 import ./model
 
-test "no reply depends on another session's assumptions or draft" (seed: u64) with scenarios {
+test "no reply depends on another session's assumptions, pins or draft" (seed: u64) with scenarios {
   expect overheard(seed, has_secrets: false) == overheard(seed, has_secrets: true)
 }
 
@@ -70,18 +70,20 @@ fn shared_change(edit dice: Dice) -> Text {
 }
 
 fn private_request(edit dice: Dice) -> Text {
-  match dice.below(16) {
+  match dice.below(20) {
     0..=2 => "ASSUME {dice.some_of(model.needs, 1).join(" ")}"
     3 => "RETRACT {dice.one_of(model.needs)}"
     4 => "RESET"
     5..=8 => "PLAN {dice.one_of(model.weeks[..2])} {1 + dice.below(3)} {1 + dice.below(4)}"
     9..=12 => dice.one_of(reports)
+    13..=15 => "PIN {dice.computer()} {dice.one_of(model.weeks[..3])}"
+    16 => "UNPIN {dice.computer()}"
     else => dice.one_of(every_query())
   }
 }
 
 const reports: List<Text> = [
-  "ASSUMED", "DRAFT", "READY", "READY NEW", "BLOCKERS", "BLOCKERS 1", "WAVES",
+  "ASSUMED", "PINS", "DRAFT", "READY", "READY NEW", "BLOCKERS", "BLOCKERS 1", "WAVES",
 ]
 
 fn every_query() -> List<Text> {

@@ -11,10 +11,17 @@ pub data Ready { cluster: Cluster, basis: Basis }
 
 pub fn ready_clusters(state: State, assumed: Set<Need>) -> List<Ready> {
   clusters.waiting(state).filter_map(cluster => {
-    unmet = unmet_needs(state, cluster)
-    if not assumed.has_all(unmet) { return none }
-    Ready { cluster, basis: if unmet.is_empty() { :tested } else { :assumed } }
+    Ready { cluster, basis: try basis_of(state, cluster, assumed) }
   })
+}
+
+// Returns none if the cluster isn't ready, even with the assumed fixes.
+pub fn basis_of(state: State, cluster: Cluster, assumed: Set<Need>) -> Basis? {
+  proved require if promises.all_exist(state) { promises.exist(state, cluster.computers) }
+
+  unmet = unmet_needs(state, cluster)
+  if not assumed.has_all(unmet) { return none }
+  if unmet.is_empty() { :tested } else { :assumed }
 }
 
 // A need that's neither compatible nor assumed to be fixed. It holds back every computer of a

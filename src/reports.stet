@@ -91,8 +91,11 @@ fn is_at_risk(state: State, name: Name) -> Bool {
 
 fn describe_left_out(left_out: LeftOut) -> Text {
   reason: Text = match left_out.obstacle {
-    :too_large => "too_large"
+    :not_ready => "not_ready"
     :counter(name) => "counter:{name}"
+    :too_large => "too_large"
+    :pin_conflict => "pin_conflict"
+    :pin_outside => "pin_outside"
     :frozen => "frozen"
     :no_room => "no_room"
   }
