@@ -5,6 +5,21 @@ import ./main
 
 const tokens_setting = "TOKENS=ann:Secret-token-of-ann,bo:Secret-token-of-bo"
 
+// The load in README.md's example, without its END.
+pub const readme_load: List<Text> = [
+  "LOAD",
+  "COMPUTER desk1 app:mail device:scanner",
+  "COMPUTER desk2 app:mail device:scanner",
+  "COMPUTER tax1 app:mail app:levy",
+  "COMPUTER tax2 app:mail",
+  "COMPUTER maps1 app:gis",
+  "GROUP tax tax1 tax2",
+  "COUNTER permits 1 desk1 desk2",
+  "FINDING app:mail compatible",
+  "FINDING device:scanner compatible",
+  "FINDING app:levy incompatible",
+]
+
 // Runs `scenario` on Monday 2030-01-07, with the connections "ann" and "bo" signed in.
 pub fn with_server(scenario: fn()) {
   scenarios.run(main.main, settings: ["--listen", "127.0.0.1:8090", tokens_setting], () => {

@@ -2,23 +2,9 @@
 import server/scenarios {
   close, kill, send_sigterm, set_disk_fault, start, wait, write_bytes, write_bytes_until,
 }
-import ./helpers { record, send, send_unanswered, with_server }
+import ./helpers { readme_load, record, send, send_unanswered, with_server }
 
 with scenarios
-
-const readme_load: List<Text> = [
-  "LOAD",
-  "COMPUTER desk1 app:mail device:scanner",
-  "COMPUTER desk2 app:mail device:scanner",
-  "COMPUTER tax1 app:mail app:levy",
-  "COMPUTER tax2 app:mail",
-  "COMPUTER maps1 app:gis",
-  "GROUP tax tax1 tax2",
-  "COUNTER permits 1 desk1 desk2",
-  "FINDING app:mail compatible",
-  "FINDING device:scanner compatible",
-  "FINDING app:levy incompatible",
-]
 
 test "loads can be typed by hand, and only those that reach END are kept" {
   with_server(() => {
