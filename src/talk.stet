@@ -19,7 +19,8 @@ pub const options: listener.Options = listener.Options {
   request_read_timeout: 30s,  // For one line, from its first byte.
   shutdown_timeout: 4s,
   files_per_connection: 0,
-  // This decides how many are let in. It covers the largest assumptions, draft and query together.
+  // This decides how many are let in. It covers the largest assumptions, pins, draft and query
+  // together.
   memory_per_connection: 48 << 20,
 }
 

@@ -5,7 +5,7 @@ import net
 import settings
 import tasks
 import server/listener
-import ./planner { expect_reply, expect_rows, load, start_server, token }
+import ./planner { expect_reply, expect_rows, load, name, send_each, start_server, token }
 
 const computer_count = 20_000
 const need_count = 50_000
@@ -56,12 +56,13 @@ fn work(edit client: listener.Connection) {
     expect_reply(edit client, "ASSUME {needs(first, 2_500)}", "OK")
   }
 
+  send_each(edit client, computer_count, i => "PIN {name(i)} 2125-01-01")
   for _ in 0..2 {
     expect_rows(edit client, "PLAN 2125-01-01 520 40", computer_count)
   }
 
   expect_rows(edit client, "ASSUMED", need_count)
-  for query in ["DRAFT", "READY", "READY NEW", "LIST COMPUTERS"] {
+  for query in ["DRAFT", "PINS", "READY", "READY NEW", "LIST COMPUTERS"] {
     expect_rows(edit client, query, computer_count)
   }
 
@@ -69,9 +70,6 @@ fn work(edit client: listener.Connection) {
   line = "GROUP g" + " a".repeat((128 << 10) - 4)
   expect_reply(edit client, "LOAD\n{"{line}\n".repeat(16)}END", "ERR missing line 1: no computer a")
 }
-
-// Names are as long as they can be.
-fn name(number: Int) -> Text { number.zero_pad(64) }
 
 fn needs(first: Int, count: Size) -> Text {
   List.filled_by(count, i => "device:{name((first + i) % need_count)}").join(" ")

@@ -5,6 +5,9 @@ import server/listener
 
 pub const token: Literal = "a-token-for-this-test"
 
+// Names are as long as they can be.
+pub fn name(number: Int) -> Text { number.zero_pad(64) }
+
 pub fn start_server(port: net.Port, settings: [exec.EnvVar] = []) -> exec.Child {
   program = Env.get("PROGRAM") else panic("PROGRAM isn't set")
   command = exec.any_program(program, ["--listen", "127.0.0.1:{port}"])
@@ -26,6 +29,17 @@ pub fn load(edit client: listener.Connection, count: Size, line: fn(Int) -> Text
   lines = List.filled_by(count, i => line(i))
   for batch in lines.chunks(10_000) {
     expect_reply(edit client, "LOAD\n{batch.join("\n")}\nEND", "OK")
+  }
+}
+
+// Sends requests that a load can't hold, a batch at a time. Each has to succeed.
+pub fn send_each(edit client: listener.Connection, count: Size, line: fn(Int) -> Text) {
+  lines = List.filled_by(count, i => line(i))
+  for batch in lines.chunks(500) {
+    client.send("{batch.join("\n")}\n")
+    for _ in batch {
+      if client.read_line(1 << 10) != "OK" { panic("wrong reply") }
+    }
   }
 }
 

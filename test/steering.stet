@@ -1,0 +1,67 @@
+// Plans and commits on the built program, with as many computers, freezes and pins as it allows.
+import exec
+import settings
+import time
+import server/listener
+import ./planner { expect_reply, expect_rows, load, name, send_each, start_server, with_session }
+
+const computer_count = 20_000
+const week_count = 520
+
+fn main() {
+  port = settings.port("PORT") else panic("PORT isn't set")
+  server = start_server(port)
+  with_session(port, client => {
+    load_office(edit client)
+    plan_unpinned(edit client)
+    pin_everything(edit client)
+    plan_and_commit(edit client)
+  })
+
+  if exec.stop(server, :term, 10s) is not :exited(0) { panic("the server didn't stop cleanly") }
+}
+
+// There are 50 departments of 400 computers. Each has a freeze for each of the last 20 weeks.
+fn load_office(edit client: listener.Connection) {
+  load(edit client, computer_count, i => "COMPUTER {name(i)}")
+  for department in 0..50 {
+    computers = List.filled_by(400, i => name(400 * department + i)).join(" ")
+    load(edit client, 20, i => {
+      "FREEZE {name(20 * department + i)} {week(500 + i)} {week(500 + i)} {computers}"
+    })
+  }
+}
+
+// Most of the computers have to try every week against each of their freezes.
+fn plan_unpinned(edit client: listener.Connection) {
+  expect_in_time(() => expect_rows(edit client, "PLAN {week(0)} {week_count} 1", computer_count))
+}
+
+fn pin_everything(edit client: listener.Connection) {
+  send_each(edit client, computer_count, i => "PIN {name(i)} {week(i % 500)}")
+
+  // A removed computer's pin still counts against the quota. To free one for removal, the first
+  // department's freezes become office-wide.
+  load(edit client, 20, i => "FREEZE {name(i)} {week(500 + i)} {week(500 + i)}")
+  expect_reply(edit client, "LOAD\nREMOVE COMPUTER {name(0)}\nCOMPUTER extra\nEND", "OK")
+  expect_reply(edit client, "PIN extra {week(0)}", "ERR limit at most 20000 pins")
+  expect_reply(edit client, "PIN {name(1)} {week(1)}", "OK")
+  expect_reply(edit client, "UNPIN {name(0)}", "OK")
+  expect_reply(edit client, "PIN extra {week(0)}", "OK")
+  expect_rows(edit client, "PINS", computer_count)
+}
+
+fn plan_and_commit(edit client: listener.Connection) {
+  expect_in_time(() => expect_rows(edit client, "PLAN {week(0)} {week_count} 40", 500))
+  expect_in_time(() => expect_reply(edit client, "COMMIT ALL", "OK booked={computer_count}"))
+}
+
+fn expect_in_time(exchange: fn() fails listener.EndReason) {
+  started = Clock.monotonic()
+  exchange()
+  if Clock.monotonic() - started > 10s { panic("the reply took over 10 seconds") }
+}
+
+fn week(number: Int) -> time.Date {
+  time.Date { year: 2125, month: 1, day: 1 }.plus_days(7 * number) else panic("it's before 9999")
+}
