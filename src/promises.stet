@@ -4,7 +4,7 @@ import time
 import ./inventory { Edit }
 import ./names { Name }
 import ./packing { Wave }
-import ./state { Counter, Group, State }
+import ./state { Counter, Freeze, Group, State }
 import ./weeks { Week }
 
 pub spec fn is_cleared(state: State, name: Name) -> Bool {
@@ -74,6 +74,26 @@ pub spec fn all_staffed(state: State, today: time.Date) -> Bool {
   }
 }
 
+pub spec fn forbids(freeze: Freeze, computer: Name, week: Week) -> Bool {
+  freeze.period.first.day_number() <= week.day_number() <= freeze.period.last.day_number()
+    and (freeze.computers.size == 0 or freeze.computers.has(computer))
+}
+
+// No computer breaks the freeze in a wave whose Sunday is today or later.
+pub spec fn obeys(state: State, freeze: Freeze, today: time.Date) -> Bool {
+  every computer: Name {
+    if state.bookings.row(computer) is some(week) and week.day_number() + 6 >= today.day_number() {
+      not forbids(freeze, computer, week)
+    }
+  }
+}
+
+pub spec fn obeys_freezes(state: State, today: time.Date) -> Bool {
+  every name: Name {
+    if state.freezes.row(name) is some(freeze) { obeys(state, freeze, today) }
+  }
+}
+
 pub spec fn exist(state: State, computers: [Name]) -> Bool {
   every name in computers { state.computers.row(name) is not none }
 }
@@ -91,19 +111,29 @@ pub spec fn all_members_exist(state: State) -> Bool {
   }
 }
 
+pub spec fn all_frozen_exist(state: State) -> Bool {
+  every name: Name {
+    if state.freezes.row(name) is some(freeze) { exist(state, freeze.computers) }
+  }
+}
+
 pub spec fn all_booked_exist(state: State) -> Bool {
   every name: Name {
     if state.bookings.row(name) is not none { state.computers.row(name) is not none }
   }
 }
 
-// Every computer that a counter, a group or a wave names is in the inventory.
+// Every computer that a counter, a group, a freeze or a wave names is in the inventory.
 pub spec fn all_exist(state: State) -> Bool {
-  all_desks_exist(state) and all_members_exist(state) and all_booked_exist(state)
+  all_desks_exist(state)
+    and all_members_exist(state)
+    and all_frozen_exist(state)
+    and all_booked_exist(state)
 }
 
 pub proof fn a_new_server_keeps_them(today: time.Date) {
   claim all_whole(State {}) and all_staffed(State {}, today) and all_exist(State {})
+  claim obeys_freezes(State {}, today)
 }
 
 // Each change is proved for its own day, and this carries the rule on to the next change's.
@@ -114,6 +144,11 @@ pub proof fn counters_stay_staffed_as_time_passes(
 ) {
   require all_staffed(state, today) and today.day_number() <= later.day_number()
   claim all_staffed(state, later)
+}
+
+pub proof fn freezes_stay_obeyed_as_time_passes(state: State, today: time.Date, later: time.Date) {
+  require obeys_freezes(state, today) and today.day_number() <= later.day_number()
+  claim obeys_freezes(state, later)
 }
 
 // ## What an edit does
@@ -198,6 +233,18 @@ pub spec fn can_book(state: State, wave: Wave, today: time.Date) -> Bool {
         and state.bookings.row(name) is none
         and not wave.computers[..at].has(name)
     }
+}
+
+pub spec fn is_unfrozen(state: State, computer: Name, week: Week) -> Bool {
+  every name: Name {
+    if state.freezes.row(name) is some(freeze) { not forbids(freeze, computer, week) }
+  }
+}
+
+pub spec fn are_unfrozen(state: State, waves: [Wave]) -> Bool {
+  every wave in waves {
+    every computer in wave.computers { is_unfrozen(state, computer, wave.week) }
+  }
 }
 
 // No two of the waves have a week or a computer in common.

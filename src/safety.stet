@@ -61,8 +61,11 @@ pub fn check_all_staffed(state: State, today: time.Date) {
 
 // Fails if the freeze would catch a computer of a committed wave whose week isn't over.
 pub fn check_spares_waves(state: State, name: Name, freeze: Freeze, today: time.Date) {
+  claim succeeds == promises.obeys(state, freeze, today)
+
   computers = if freeze.computers.is_empty() {
-    state.booked_between(max(freeze.period.first, today.monday()), freeze.period.last)
+    start = max(freeze.period.first.day_number(), today.monday().day_number())
+    state.booked_between(start, freeze.period.last.day_number() + 1)
   } else {
     freeze.computers
   }
@@ -76,10 +79,16 @@ pub fn check_spares_waves(state: State, name: Name, freeze: Freeze, today: time.
 }
 
 pub fn check_unfrozen(state: State, waves: [Wave]) {
+  claim succeeds == promises.are_unfrozen(state, waves)
+
   office_wide = state.office_wide_freezes()
-  for wave in waves {
+  for done, wave in waves {
+    invariant promises.are_unfrozen(state, waves[..done])
+
     on_everyone = first_in_force(state, office_wide, wave.week)
-    for computer in wave.computers {
+    for at, computer in wave.computers {
+      invariant every it in wave.computers[..at] { promises.is_unfrozen(state, it, wave.week) }
+
       freeze = on_everyone else first_in_force(state, state.freezes_naming(computer), wave.week)
       if freeze is some(name) { fail frozen(computer, wave.week, name) }
     }
@@ -87,7 +96,19 @@ pub fn check_unfrozen(state: State, waves: [Wave]) {
 }
 
 fn first_in_force(state: State, freezes: [Name], week: Week) -> Name? {
-  freezes.first_where(name => state.period_of(name).has(week))
+  claim if result is some(name) {
+    freezes.has(name) and state.freezes.row(name) is some(it) and it.period.has(week)
+  } else {
+    every name in freezes {
+      state.freezes.row(name) is some(it) and not it.period.has(week)
+    }
+  }
+
+  for name in freezes {
+    if state.period_of(name).has(week) { return name }
+  }
+
+  none
 }
 
 fn frozen(computer: Name, week: Week, freeze: Name) -> Rejection {

@@ -16,18 +16,22 @@ pub fn commit(edit state: State, waves: [Wave], today: time.Date) {
   claim promises.keeps_bookings(old state, state)
   claim promises.keeps_inventory(old state, state)
   claim if succeeds { promises.books_exactly(old state, state, waves) }
+  claim if succeeds { promises.are_unfrozen(state, waves) }
   claim if succeeds { promises.books_no_past_week(old state, state, today) }
   claim if succeeds and promises.are_apart(waves) {
     every wave in waves { promises.has_room(state, wave, 0) }
   }
 
-  // Waves that could each be booked are refused only if they'd divide a group or leave a counter
-  // short.
+  // Waves that could each be booked are refused only if they'd divide a group, leave a counter
+  // short or break a freeze.
   spec can_book = promises.are_apart(waves)
     and every wave in waves { promises.can_book(old state, wave, today) }
   claim if can_book {
     promises.books_exactly(old state, state, waves)
-      and succeeds == (promises.all_whole(state) and promises.all_staffed(state, today))
+      and succeeds
+        == (promises.all_whole(state)
+          and promises.all_staffed(state, today)
+          and promises.are_unfrozen(state, waves))
   }
 
   for done, wave in waves {

@@ -55,10 +55,14 @@ pub FreezeIndexes is store.Indexes<Name, Freeze> {
   }
 }
 
-pub data BookingIndexes { week: store.Index<Week> }
+// `day` is the week's day number, since a proof can follow a range of numbers but not of dates.
+pub data BookingIndexes { week: store.Index<Week>, day: store.Index<Int> }
 
 pub BookingIndexes is store.Indexes<Name, Week> {
-  fn add_keys(edit self, _computer: Name, week: Week) { @week.add(week) }
+  fn add_keys(edit self, _computer: Name, week: Week) {
+    @week.add(week)
+    @day.add(week.day_number())
+  }
 }
 
 pub data State {
@@ -88,6 +92,10 @@ pub State is saved_state.Stored {
     proved require if promises.all_exist(before) { promises.all_exist(after) }
     proved require if promises.all_staffed(before, time.date(tx.now)) {
       promises.all_staffed(after, time.date(tx.now))
+    }
+
+    proved require if promises.obeys_freezes(before, time.date(tx.now)) {
+      promises.obeys_freezes(after, time.date(tx.now))
     }
   }
 }
@@ -130,15 +138,25 @@ pub fn State.counter_of(self, computer: Name) -> Name? {
 }
 
 pub fn State.freezes_naming(self, computer: Name) -> List<Name> {
+  claim every name: Name {
+    result.has(name) == (@freezes.row(name) is some(freeze) and freeze.computers.has(computer))
+  }
+
   @freezes.all_with_key(it => it.computer, computer).keys()
 }
 
 pub fn State.office_wide_freezes(self) -> List<Name> {
+  claim every name: Name {
+    result.has(name) == (@freezes.row(name) is some(freeze) and freeze.computers.size == 0)
+  }
+
   @freezes.all().keys().filter(name => @freezes.read(name, it => it.computers.size) == 0)
 }
 
 // For a name that came from the State itself. Unlike `freeze`, it doesn't copy the computers.
 pub fn State.period_of(self, freeze: Name) -> Period {
+  claim @freezes.row(freeze) is some(it) and result == it.period
+
   @freezes.read(freeze, it => it.period) else panic("only a recorded freeze is looked up")
 }
 
@@ -148,8 +166,13 @@ pub fn State.booked_in(self, week: Week) -> List<Name> {
   @bookings.all_with_key(it => it.week, week).keys()
 }
 
-pub fn State.booked_between(self, first: time.Date, last: Week) -> List<Name> {
-  @bookings.all_by(it => it.week).from(first).through(last).keys()
+// The computers whose weeks begin on the days that are numbered `start..end`.
+pub fn State.booked_between(self, start: Int, end: Int) -> List<Name> {
+  claim every name: Name {
+    if @bookings.row(name) is some(week) and start <= week.day_number() < end { result.has(name) }
+  }
+
+  @bookings.all_by(it => it.day).from(start).before(end).keys()
 }
 
 pub fn State.check_unbooked(self, computer: Name) {

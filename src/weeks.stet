@@ -7,7 +7,11 @@ pub type Week = time.Date where it.weekday() == 1
 // A run of weeks, with both ends included.
 pub data Period { first: Week, last: Week } where first <= last
 
-pub fn Period.has(self, week: Week) -> Bool { @first <= week <= @last }
+pub fn Period.has(self, week: Week) -> Bool {
+  claim result == (@first.day_number() <= week.day_number() <= @last.day_number())
+
+  @first <= week <= @last
+}
 
 // Returns none if the calendar ends first.
 pub fn consecutive(first: Week, count: Size) -> List<Week>? {
