@@ -13,8 +13,17 @@ pub fn waiting(state: State) -> List<Cluster> {
     every cluster in result { promises.exist(state, cluster.computers) }
   }
 
+  claim every cluster in result { promises.divides_no_group(state, cluster.computers) }
+  claim every name: Name {
+    if promises.is_waiting(state, name) { promises.is_clustered(result, name) }
+  }
+
   var clusters = List<Cluster>(), seen = Set<Name>()
-  for computer in state.computers.all().keys() {
+  computers = state.computers.all().keys()
+  for done, computer in computers {
+    invariant every it in seen { promises.is_clustered(clusters, it) }
+    invariant every it in computers[..done] { seen.has(it) or state.bookings.row(it) is not none }
+
     if seen.has(computer) or state.bookings.has(computer) { continue }
     cluster = cluster_of(state, computer)
     seen.extend(cluster.computers)

@@ -28,6 +28,9 @@ pub fn respond(edit session: Session, request: Request) -> Text
   claim before commit(_, week) { request == :commit(week) }
   claim before withdraw(_, withdrawal) { request == :withdraw(withdrawal) }
 
+  // A plan is made from all of this session's pins.
+  claim before packing.pack(_, _, pins, _, _) { identical(pins, (old session).pins) }
+
   // A write that's confirmed was carried out.
   claim if succeeds and request is :record(_) { inventory.apply returned _ }
   claim if succeeds and request is :commit(_) { commit returned _ }

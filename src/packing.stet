@@ -1,6 +1,7 @@
 // Packs ready clusters into a draft of weekly waves.
 import ./clusters { Cluster }
 import ./names { Name, Need }
+import ./promises
 import ./readiness { Basis }
 import ./state { State }
 import ./weeks { Period, Week }
@@ -34,14 +35,25 @@ pub fn pack(
   calendar: [Week],
   max_size: Size,
 ) -> Draft {
+  claim every wave in result.waves { promises.keeps_pins(state, pins, wave.computers, wave.week) }
+  claim every name: Name {
+    if pins.has(name) and promises.is_waiting(state, name) {
+      promises.is_drafted(result.waves, name) or promises.is_left_out(result.left_out, name)
+    }
+  }
+
   (candidates, unready) = gather(state, assumed, pins)
   var slots = open_weeks(state, calendar).map(week => Slot(state, week, max_size))
   var left_out = List<LeftOut>()
-  for candidate in candidates {
-    at = {
-      candidate.check_suits_plan(calendar, max_size)
-      find_slot(state, slots, candidate)
-    } catch obstacle {
+  for done, candidate in candidates {
+    invariant all_keep_pins(state, pins, slots)
+    invariant every name: Name {
+      if is_candidate(candidates[..done], name) {
+        is_placed(slots, name) or promises.is_left_out(left_out, name)
+      }
+    }
+
+    at = find_slot(state, slots, candidate, calendar, max_size) catch obstacle {
       left_out.push(LeftOut { cluster: candidate.cluster, obstacle })
       continue
     }
@@ -55,8 +67,22 @@ pub fn pack(
 
 // Returns the ready clusters in packing order, and a row for each other one that has a pin.
 fn gather(state: State, assumed: Set<Need>, pins: Pins) -> (List<Candidate>, List<LeftOut>) {
+  claim every it in result.0 { it.knows_its_pins(state, pins) }
+  claim every name: Name {
+    if pins.has(name) and promises.is_waiting(state, name) {
+      is_candidate(result.0, name) or promises.is_left_out(result.1, name)
+    }
+  }
+
   var candidates = List<Candidate>(), unready = List<LeftOut>()
-  for cluster in clusters.waiting(state) {
+  waiting = clusters.waiting(state)
+  for done, cluster in waiting {
+    invariant every name: Name {
+      if pins.has(name) and promises.is_clustered(waiting[..done], name) {
+        is_candidate(candidates, name) or promises.is_left_out(unready, name)
+      }
+    }
+
     pinned_weeks = cluster.computers.filter_map(computer => pins.get(computer))
     if readiness.basis_of(state, cluster, assumed) is some(basis) {
       candidates.push(Candidate(state, cluster, basis, pinned_weeks))
@@ -75,7 +101,20 @@ fn open_weeks(state: State, calendar: [Week]) -> List<Week> {
   calendar.filter(week => not closed.any(it => it.has(week)))
 }
 
-fn find_slot(state: State, slots: [Slot], candidate: Candidate) -> Int {
+// Fails with the first obstacle that applies.
+fn find_slot(
+  state: State,
+  slots: [Slot],
+  candidate: Candidate,
+  calendar: [Week],
+  max_size: Size,
+) -> Int {
+  claim if succeeds {
+    0 <= result < slots.size
+      and every pinned in candidate.pinned_weeks { pinned == slots[result].wave.week }
+  }
+
+  candidate.check_suits_plan(calendar, max_size)
   frozen = frozen_periods(state, candidate.cluster)
   var obstacle = Obstacle.frozen
   for at, slot in slots {
@@ -164,8 +203,36 @@ fn Slot.has_room_for(self, candidate: Candidate) -> Bool {
 }
 
 fn Slot.add(edit self, candidate: Candidate) {
+  claim @wave.week == old @wave.week
+  claim every name: Name {
+    @wave.computers.has(name)
+      == ((old @wave.computers).has(name) or candidate.cluster.computers.has(name))
+  }
+
   @wave.computers.extend(candidate.cluster.computers)
   @moving += candidate.size()
   if candidate.basis is :assumed { @wave.basis = :assumed }
   for demand in candidate.demands { @desks_out.get_or_insert(demand.counter, 0) += demand.desks }
+}
+
+// ## Terms for the proof about pins
+
+spec fn Candidate.knows_its_pins(self, state: State, pins: Pins) -> Bool {
+  promises.divides_no_group(state, @cluster.computers) and every name in @cluster.computers {
+    if pins.get(name) is some(week) { @pinned_weeks.has(week) }
+  }
+}
+
+spec fn all_keep_pins(state: State, pins: Pins, slots: [Slot]) -> Bool {
+  every slot in slots {
+    promises.keeps_pins(state, pins, slot.wave.computers, slot.wave.week)
+  }
+}
+
+spec fn is_candidate(candidates: [Candidate], name: Name) -> Bool {
+  any candidate in candidates { candidate.cluster.computers.has(name) }
+}
+
+spec fn is_placed(slots: [Slot], name: Name) -> Bool {
+  any slot in slots { slot.wave.computers.has(name) }
 }

@@ -1,9 +1,10 @@
 // The spec's rules, worded for proofs. These never run, and share no code with the checks in
 // safety.stet. `State.rules` has every saved change prove that it keeps them.
 import time
+import ./clusters { Cluster }
 import ./inventory { Edit }
 import ./names { Name }
-import ./packing { Wave }
+import ./packing { LeftOut, Pins, Wave }
 import ./state { Counter, Freeze, Group, State }
 import ./weeks { Week }
 
@@ -190,6 +191,27 @@ pub spec fn keeps_the_rest(before: State, after: State, change: Edit) -> Bool {
     :freeze(name, _) | :remove_freeze(name) => after.freezes.differs_only_at(before.freezes, name)
       and identical(after, State { ..before, freezes: after.freezes })
   }
+}
+
+// ## What a plan does
+
+// None of these computers is pinned to another week, and they include all that must move with them.
+pub spec fn keeps_pins(state: State, pins: Pins, computers: [Name], week: Week) -> Bool {
+  divides_no_group(state, computers) and every name in computers {
+    if pins.get(name) is some(pinned) { pinned == week }
+  }
+}
+
+pub spec fn is_waiting(state: State, name: Name) -> Bool {
+  state.computers.row(name) is not none and state.bookings.row(name) is none
+}
+
+pub spec fn is_clustered(clusters: [Cluster], name: Name) -> Bool {
+  any cluster in clusters { cluster.computers.has(name) }
+}
+
+pub spec fn is_left_out(rows: [LeftOut], name: Name) -> Bool {
+  any row in rows { row.cluster.computers.has(name) }
 }
 
 // ## What a commit does
