@@ -109,6 +109,7 @@ fn apply_lines(edit state: State, lines: [List<u8>], today: time.Date) {
   }
 
   for index, line in lines {
+    // A load keeps this rule because each of its lines does.
     invariant if promises.all_exist(old state) { promises.all_exist(state) }
 
     if line.trim().is_empty() { continue }
