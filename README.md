@@ -1,6 +1,6 @@
 # Desktop migration wave drafts
 
-A TCP server for planning an office's move to a new desktop system. Planners load the computers, the compatibility findings, the groups that must move together and the public counters. Each connection is a private session, in which a planner can assume fixes, see what they'd unblock, and draft weekly waves. A wave commits only on real findings.
+A TCP server for planning an office's move to a new desktop system. Planners load the computers, the compatibility findings, the groups that must move together and the public counters. Each connection is a private session, in which a planner can assume fixes, see what they'd unblock, and draft weekly waves. Freezes keep computers out of some weeks, and pins give them an agreed one. A wave commits only on real findings.
 
 ## Running it
 
@@ -52,7 +52,7 @@ Connect with a client such as `nc 127.0.0.1 7000`, and type what follows each `>
 
 ## The protocol
 
-A request is a line of words, and the first has to be `LOGIN token`. Case matters only in the token. A name is made of `a-z 0-9 - _ . +`. A *need* is an application, `app:NAME`, or a peripheral, `device:NAME`. A week is the date of its Monday.
+A request is a line of words, and the first has to be `LOGIN token`. Case matters only in the token. A name is made of `a-z 0-9 - _ . +`. A *need* is an application, `app:NAME`, or a peripheral, `device:NAME`. A week is the date of its Monday. A *unit* is a lone computer, or all that must move together.
 
 The reply is `OK …` or `ERR reason detail`, and a listing is `OK n` followed by n rows. A client may send several requests at once, and each is answered before the next is begun.
 
@@ -62,25 +62,39 @@ The reply is `OK …` or `ERR reason detail`, and a listing is `OK n` followed b
 | `FINDING need compatible\|incompatible\|untested` | Records a test's result. A need starts as untested. |
 | `GROUP name computer...` | Adds or replaces a group. Groups that overlap move as one. |
 | `COUNTER name required computer...` | Adds or replaces a counter, which needs `required` of these desks working. |
-| `REMOVE COMPUTER\|GROUP\|COUNTER name` | Removes one. |
+| `FREEZE name first-week last-week [computer...]` | Adds or replaces a freeze. Those computers can't move in those weeks, both ends included. With none named it covers every computer, even those added later. It's refused as `frozen` if a committed wave whose week isn't over would break it. |
+| `REMOVE COMPUTER\|GROUP\|COUNTER\|FREEZE name` | Removes one. |
 | `LOAD`, lines of the above, `END` | At `END`, applies all of the lines or none, with one reply. Until then nobody sees the load or waits for it, and if `END` never comes, nothing changes. |
-| `SHOW COMPUTER\|GROUP\|COUNTER name` | Describes one. |
-| `LIST COMPUTERS\|GROUPS\|COUNTERS\|FINDINGS` | Lists them. |
+| `SHOW COMPUTER\|GROUP\|COUNTER\|FREEZE name` | Describes one. |
+| `LIST COMPUTERS\|GROUPS\|COUNTERS\|FINDINGS\|FREEZES` | Lists them. |
 
 | The session, which is private and ends with the connection | |
 |-|-|
 | `ASSUME need...`, `RETRACT need...`, `ASSUMED` | Adds, removes or lists assumed fixes. |
+| `PIN computer week`, `UNPIN computer`, `PINS` | Sets, removes or lists pins. PLAN gives a pinned computer's whole unit that week, or leaves it out. A pin overrides no other rule, and is ignored while its computer is booked or removed. |
 | `READY [NEW]` | Lists the ready groups and lone computers that are in no wave. With `NEW`, just those that the assumed fixes made ready. |
 | `BLOCKERS [count]` | Ranks the remaining blockers. `alone` is how many computers that one fix would make ready, and `total` also counts those that have other blockers. |
-| `PLAN first-week weeks computers-per-week` | Packs what's ready into a new draft, around what's already committed. A group that doesn't fit gets a row with `left_out=too_large`, `counter:NAME` or `no_room`. |
+| `PLAN first-week weeks computers-per-week` | Packs what's ready into a new draft, around the freezes and what's already committed. Pinned units are placed first. Frozen weeks count among the plan's weeks. |
 | `DRAFT` | Lists what's still uncommitted of the draft. |
-| `RESET` | Forgets the assumed fixes and the draft. |
+| `RESET` | Forgets the assumed fixes, the pins and the draft. |
 
 | The committed waves, which are shared and saved | |
 |-|-|
-| `COMMIT week\|ALL` | Commits one wave of the draft, or all of them or none, checked against the inventory as it is now. |
+| `COMMIT week\|ALL` | Commits one wave of the draft, or all of them or none, checked against the inventory and the freezes as they are now. |
 | `WAVES` | Lists them. `at_risk` has the computers with a need that isn't compatible now. |
 | `WITHDRAW WAVE week`, `WITHDRAW COMPUTER name` | Takes back a wave, or a computer and all that must move with it. |
+
+A ready or pinned unit that PLAN can't place gets a row with the first of these that applies. The rows are in packing order, with `not_ready` last, by first computer.
+
+| `left_out=` | The unit |
+|-|-|
+| `not_ready` | Is pinned, and isn't ready even with the assumed fixes. |
+| `counter:NAME` | Has more of that counter's desks than it can ever spare. |
+| `too_large` | Is larger than a whole wave. |
+| `pin_conflict` | Has pins that name different weeks. |
+| `pin_outside` | Is pinned to a week that isn't in the plan. |
+| `frozen` | Is frozen in its pinned week or, if unpinned, in every week of the plan. |
+| `no_room` | Would fit in an empty week. |
 
 src/rejection.stet explains the reasons for a refusal, which changes nothing. There are three more: `denied` (not signed in), `busy` (try later) and `down` (a write that may or may not have been saved). The server closes the connection after those three, an unknown command or an overlong request.
 
@@ -96,7 +110,7 @@ These time limits also end a connection. The last may give `busy`, and the other
 | Under 4 seconds | Finishing a command that has arrived, once the server is told to stop. It doesn't wait for the next command, or for the next line of a load. |
 | Up to 5 seconds | Waiting to be let in while the server is overloaded, and again for sending `LOGIN` while it's full. |
 
-The other limits are 20,000 computers, each with 250 needs and in 20 groups; 50,000 different needs, findings or assumed fixes; 20,000 groups; 200 desks at a counter; 520 weeks in a plan; 64 bytes in a name; 256 KiB in a line; and 10,000 lines or 4 MiB in a load. An inventory at those limits took 800 MB of memory, and under 2 seconds for any one-line command. A 4 MiB load that kept replacing groups of 10,000 computers took 20 seconds. Other writes wait while a load is applied, and queries don't.
+The other limits are 20,000 computers, each with 250 needs and in 20 groups; 50,000 different needs, findings or assumed fixes; 20,000 groups; 200 desks at a counter; 1,000 freezes, and 20 that name any one computer; 20,000 pins in a session; 520 weeks in a plan; 64 bytes in a name; 256 KiB in a line; and 10,000 lines or 4 MiB in a load. An inventory at those limits took 800 MB of memory, and the most freezes took about 130 MB. The slowest one-line commands, PLAN and COMMIT, took about 2 seconds. A 4 MiB load that kept replacing groups of 10,000 computers took 20 seconds. Other writes wait while a load is applied, and queries don't.
 
 ## What's proved, and what's tested
 
@@ -107,7 +121,8 @@ The proofs take the store library on trust: that it keeps rows and indexes as it
 - A group's computers are all in the same committed wave, or none is in any.
 - No change takes a computer from one wave to another. It can't be in two, since one week is saved for each computer.
 - Every counter keeps its required number of working desks in each week that isn't over. That assumes that the clock isn't set back into an earlier week.
-- Every computer in a wave, in a group or at a counter is in the inventory. So READY, BLOCKERS, PLAN and WAVES never look up one that's missing.
+- In a week that isn't over, no committed wave has a computer that's frozen in that week. That assumes the same of the clock.
+- Every computer in a wave, in a group, at a counter or named by a freeze is in the inventory. So READY, BLOCKERS, PLAN and WAVES never look up one that's missing.
 
 Those rules hold because they're checked on every change that could break them, which is then refused. The proofs (src/state.stet) show that the checks are right and that nothing skips them.
 
@@ -116,21 +131,23 @@ Each of these starts from a request that has been parsed, and stops before its r
 
 | Proved | Where the proof stops, and tests take over |
 |-|-|
-| A commit books every computer of the chosen waves in its wave's week. It books or frees no other, and leaves the inventory alone. | What PLAN put in the draft, and what a commit leaves of it. |
-| A commit keeps each week within its plan's size. The checks refuse waves only if a week is over or full, a computer is missing, booked or not ready, or a group would be divided or a counter short. | Both assume that the draft has no week or computer twice. |
+| PLAN never divides a unit, or puts a pinned one in another week. Each pinned computer that exists and isn't booked is in a wave of the draft, or in a `left_out` row. | That the row's reason is the right one, that a unit isn't left out when it would fit, and that PIN and UNPIN record what they're given. |
+| A commit books every computer of the chosen waves in its wave's week. It books or frees no other, and leaves the inventory alone. | The rest of what PLAN put in the draft, and what a commit leaves of it. |
+| A commit keeps each week within its plan's size. The checks refuse waves only if a week is over or full, a computer is missing, booked, frozen or not ready, or a group would be divided or a counter short. | Both assume that the draft has no week or computer twice. |
 | A withdrawal frees exactly the named wave, or the named computer and all that must move with it, and leaves the inventory alone. It's refused only if that wave is empty, or that computer is in none. | The count in its reply. |
-| An edit that's accepted is recorded just as it was given, and changes no other computer, finding, group or counter. No edit changes a committed wave. The checks refuse a finding only if it would be one too many. | That other valid edits are accepted, and the count of each need's computers, which ASSUME and a quota use. |
-| Only edits, loads, COMMIT and WITHDRAW save anything, so assuming, planning and asking leave nothing in the saved data. The compiler checks that sessions share no other data, apart from the limit on sign-in attempts. | That no reply depends on another session's assumptions or draft. Nothing checks what the server's speed or free memory may give away. |
+| An edit that's accepted is recorded just as it was given, and changes no other computer, finding, group, counter or freeze. No edit changes a committed wave. The checks refuse a finding only if it would be one too many. | That other valid edits are accepted, and the count of each need's computers, which ASSUME and a quota use. |
+| Only edits, loads, COMMIT and WITHDRAW save anything, so assuming, pinning, planning and asking leave nothing in the saved data. The compiler checks that sessions share no other data, apart from the limit on sign-in attempts. | That no reply depends on another session's assumptions, pins or draft. Nothing checks what the server's speed or free memory may give away. |
 | A write or a load is one change. It succeeds only if it was carried out and that change was saved, and is refused only if it wasn't, except that `down` can mean either. A refused command leaves its session as it was. | That the change keeps what was carried out, and that what's saved survives a crash. |
 | The saved data isn't touched while a load is being read. A load is applied only if it has made an edit for each line that isn't blank, and none was refused. | Recognizing `END`, and that each edit is its own line's. |
 | No command runs until the library has accepted a token. | That a wrong token is refused. |
 
 ### Only tested
-The rest is only tested: parsing and the wording of replies, READY, BLOCKERS and the other listings, that drafts keep the rules and the packing order and leave out nothing that would fit, that a desk is at one counter at most, the limits on sizes, that no reply waits for a later command, and the time limits on sending, reading and stopping.
+The rest is only tested: parsing and the wording of replies, READY, BLOCKERS and the other listings, that drafts avoid frozen weeks, keep the other rules and the packing order, and leave out nothing that would fit, that a desk is at one counter at most, the limits on sizes, that no reply waits for a later command, and the time limits on sending, reading and stopping.
 
 - src/commands.tests has three sessions send random commands of every kind, through restarts and passing weeks, and compares each reply with a plain model of the spec. It has up to twelve computers and six weeks.
-- src/privacy.tests plays a random story with and without one session's assumptions, drafts and refused commits. The other sessions have to be sent the same replies.
+- src/privacy.tests plays a random story with and without one session's assumptions, pins, drafts and refused commits. The other sessions have to be sent the same replies.
 - Other tests simulate races, crashes and disk failures, and test/run.stet migrates 20,000 computers on the built server.
 - test/crowd.stet lets in planners until the built server is `busy`, and has them all send the largest requests at once under a memory limit.
+- test/steering.stet times PLAN and COMMIT on the built server, at the limits on computers, freezes and pins.
 
 The time limits on computing and a full server are the listener library's defaults, and have no tests here.
