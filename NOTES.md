@@ -1,7 +1,8 @@
 # Notes
 
 ## Open questions
-1. Should WAVES mark a wave that's in a frozen week? That can happen only if a FREEZE is recorded while the clock is ahead, and the clock is then put back into that wave's week or an earlier one. The wave and the freeze both stay, nothing shows the clash, and commits that break no freeze themselves still go through. The alternative is to list its computers as `at_risk`.
+1. Should COMMIT TESTED hold a tested computer that must move with one that isn't tested? The ticket books "each computer whose needs have all been found compatible", but here that would divide a group, which SPEC.md and rule 2 forbid. So the whole unit is held and counted in `held`, and the rest of the wave is booked. The alternative is to refuse the command as `divided`.
+2. Should COMMIT TESTED be refused if a GROUP recorded since the PLAN ties a tested unit to another week, or to a computer outside the chosen waves? The ticket's refusals don't mention it. It gets `ERR divided`, as a plain COMMIT does, since no finding could make that draft right. The alternative is to hold that unit too.
 
 ## Rules that always hold
 1. No wave is committed on the strength of an assumed fix, or of an application or peripheral that's untested or incompatible.
@@ -9,11 +10,12 @@
 3. No computer is in two waves, and no commit takes a computer from another wave.
 4. Every counter has its required number of working desks in every week that isn't over.
 5. Nobody else sees my assumptions, my pins or my draft, or gets a different answer because of them, until I commit a wave.
-6. What the server has confirmed is never lost, and what it refused changes nothing.
+6. What the server has confirmed is never lost, and what it refused changes nothing, not even my draft.
 7. A signed-in planner who sends each line whole, less than two hours after the one before, is never cut off for being slow to send.
 8. A load is applied whole at its END or not at all, and nobody sees any of it before then.
 9. In a week that isn't over, no committed wave has a computer that's frozen in that week.
 10. PLAN never puts a pinned unit in another week, or leaves it out without saying why.
+11. After an accepted commit, each computer of the chosen waves is either booked in its drafted week or still drafted for that week, and never both.
 
 ## Other rules
 - Bad news never withdraws a committed wave. If a finding is reversed or a computer gains an untested need, that's recorded, WAVES marks the computers at risk, and a planner decides.
@@ -23,7 +25,8 @@
 - A session doesn't outlive its connection. Only the inventory, the freezes and committed waves are saved.
 - The server isn't told whether a past wave took place, so its computers stay in it until a planner takes them out. Until then a new computer can't join their groups.
 - A plan gives each unpinned unit the first week that has room and isn't frozen for it, so it may not use the fewest weeks. Pinned units go first, even those that rest on an assumed fix. Within each lot, tested units go first, then those with counter desks, then the largest.
-- A drafted wave may mix tested and assumed groups, and then can't commit. To commit the tested ones, RESET and PLAN again.
+- A drafted wave may mix tested and assumed groups, and then can't commit whole. COMMIT TESTED books the tested units and holds the others. It goes by the groups as they are now, so a computer that isn't in the draft can hold one that is.
+- COMMIT TESTED gives `past`, `booked` or `missing` ahead of `not_ready`, even for a wave that would be held whole. A week in which it books nothing is never `full`.
 - A draft doesn't change when the assumptions, the pins, the freezes or the inventory do.
 - A week has one wave, which later commits add to. The weekly size belongs to a plan, and counts what's already committed.
 - A wave may be planned or committed until its Sunday ends, in UTC.
@@ -40,5 +43,6 @@
 - A pin stays when its week is over, and keeps its unit out of every plan until it's replaced or removed.
 - When memory or the disk is full, a write gets `ERR down` and the session ends, even if the write certainly wasn't saved.
 - A counter can be short if it was recorded while the clock was ahead, and the clock is then put back. WAVES doesn't show it, and every commit gets `ERR understaffed` until a planner changes the counter or withdraws a desk, or that week ends.
+- A committed wave can be in a frozen week if the FREEZE was recorded while the clock was ahead, and the clock is then put back. Both stay, WAVES doesn't mark the wave, and commits that break no freeze themselves still go through.
 - A load holds up other planners' writes for as long as it takes to apply, which may be 20 seconds, and several loads add up.
 - Privacy covers replies. Sessions share a processor and memory, so the server's speed may show that another planner is doing heavy work.
