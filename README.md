@@ -81,6 +81,7 @@ The reply is `OK …` or `ERR reason detail`, and a listing is `OK n` followed b
 | The committed waves, which are shared and saved | |
 |-|-|
 | `COMMIT week\|ALL` | Commits one wave of the draft, or all of them or none, checked against the inventory and the freezes as they are now. |
+| `COMMIT week\|ALL TESTED` | The same, but books just the units whose needs are all compatible now, whatever the wave's `basis` says. The other computers are *held*: they stay in the draft, in their week, for a later COMMIT. The reply is `OK booked=n held=m`, or `not_ready` if all would be held. A held computer takes no room, breaks no freeze and counts as a working desk, but the command is still refused if it has been removed or booked, or its week is over. |
 | `WAVES` | Lists them. `at_risk` has the computers with a need that isn't compatible now. |
 | `WITHDRAW WAVE week`, `WITHDRAW COMPUTER name` | Takes back a wave, or a computer and all that must move with it. |
 

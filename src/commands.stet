@@ -6,9 +6,10 @@ import server/listener
 import server/rules
 import server/saved_state
 import ./inventory
+import ./names { Name }
 import ./packing
 import ./promises
-import ./protocol { Request }
+import ./protocol { Portion, Request }
 import ./rejection { Rejection }
 import ./reports
 import ./schedule { Withdrawal }
@@ -21,11 +22,11 @@ pub fn respond(edit session: Session, request: Request) -> Text
     uses saved_state.Store, Clock, Log, Random, tasks {
   // Nothing of a session reaches that State, except the waves that it commits.
   claim before saved_state.Database.change(_, _, _) {
-    request is :record(_) | :commit(_) | :withdraw(_)
+    request is :record(_) | :commit(_, _) | :withdraw(_)
   }
 
   claim before inventory.apply(_, change, _) { request == :record(change) }
-  claim before commit(_, week) { request == :commit(week) }
+  claim before commit(_, week, portion) { request == :commit(week, portion) }
   claim before withdraw(_, withdrawal) { request == :withdraw(withdrawal) }
 
   // A plan is made from all of this session's pins.
@@ -33,12 +34,12 @@ pub fn respond(edit session: Session, request: Request) -> Text
 
   // A write that's confirmed was carried out.
   claim if succeeds and request is :record(_) { inventory.apply returned _ }
-  claim if succeeds and request is :commit(_) { commit returned _ }
+  claim if succeeds and request is :commit(_, _) { commit returned _ }
   claim if succeeds and request is :withdraw(_) { withdraw returned _ }
 
   // A write is one change, which is saved if it's confirmed. A refusal changes nothing.
   claim saved_state.Database.change.calls.size <= 1
-  claim if succeeds and request is :record(_) | :commit(_) | :withdraw(_) {
+  claim if succeeds and request is :record(_) | :commit(_, _) | :withdraw(_) {
     saved_state.Database.change returned _
   }
 
@@ -83,7 +84,7 @@ pub fn respond(edit session: Session, request: Request) -> Text
 
       reports.list_draft(session.draft)
     }
-    :commit(week) => commit(edit session, week)
+    :commit(week, portion) => commit(edit session, week, portion)
     :withdraw(withdrawal) => withdraw(session, withdrawal)
   }
 }
@@ -119,29 +120,45 @@ fn apply_lines(edit state: State, lines: [List<u8>], today: time.Date) {
   }
 }
 
-fn commit(edit session: Session, week: Week?) -> Text {
+fn commit(edit session: Session, week: Week?, portion: Portion) -> Text {
   spec drafted = (old session).draft.waves
   claim before schedule.commit(_, chosen, _) {
-    (every wave in chosen { drafted.has(wave) and (week is none or week == wave.week) })
-      and every wave in drafted {
-        if week is none or week == wave.week { chosen.has(wave) }
-      }
+    if portion is :whole { promises.are_chosen(drafted, week, chosen) }
+  }
+
+  claim before schedule.commit_tested(_, chosen, _) {
+    portion is :tested and promises.are_chosen(drafted, week, chosen)
   }
 
   claim if succeeds { schedule.commit returned _ }
 
-  waves = session.draft.waves.filter(wave => week is none or wave.week == week)
+  waves = session.draft.waves.filter(wave => wave.is_chosen(week))
   if waves.is_empty() { fail Rejection(:missing, "no such wave in the draft") }
-  database.change(rules.no_caller(), (state, tx) => {
-    schedule.commit(edit state, waves, time.date(tx.now))
+  held = database.change(rules.no_caller(), (state, tx) => {
+    match portion {
+      :whole => {
+        schedule.commit(edit state, waves, time.date(tx.now))
+        Set<Name>()
+      }
+      :tested => schedule.commit_tested(edit state, waves, time.date(tx.now))
+    }
   })
 
+  session.draft.keep_held(week, held)
+  var booked = 0
   for wave in waves {
-    Log.line("{session.planner} committed {wave.computers.size} computers for {wave.week}")
-    session.draft.waves.retain(other => other.week != wave.week)
+    count = wave.computers.count(computer => not held.has(computer))
+    if count > 0 {
+      Log.line("{session.planner} committed {count} computers for {wave.week}")
+    }
+
+    booked += count
   }
 
-  "OK booked={waves.sum(wave => wave.computers.size)}"
+  match portion {
+    :whole => "OK booked={booked}"
+    :tested => "OK booked={booked} held={held.size}"
+  }
 }
 
 fn withdraw(session: Session, withdrawal: Withdrawal) -> Text {

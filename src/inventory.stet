@@ -145,7 +145,5 @@ fn put_freeze(edit state: State, name: Name, freeze: Freeze, today: time.Date) {
 fn check_computers_exist(state: State, computers: [Name]) {
   claim succeeds == promises.exist(state, computers)
 
-  for name in computers {
-    if not state.computers.has(name) { fail Rejection(:missing, "no computer {name}") }
-  }
+  for name in computers { state.check_exists(name) }
 }

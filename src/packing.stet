@@ -14,6 +14,18 @@ pub data Draft { waves: List<Wave> = [], left_out: List<LeftOut> = [] }
 // `max_size` is the most computers that may move in the week.
 pub data Wave { week: Week, max_size: Size, computers: List<Name> = [], basis: Basis = :tested }
 
+// A commit chooses one week's wave or, with no week, every wave.
+pub fn Wave.is_chosen(self, week: Week?) -> Bool { week is none or week == @week }
+
+// After a commit, the chosen waves keep just their held computers, and leave if they have none.
+pub fn Draft.keep_held(edit self, week: Week?, held: Set<Name>) {
+  for edit wave in @waves {
+    if wave.is_chosen(week) { wave.computers.retain(computer => held.has(computer)) }
+  }
+
+  @waves.retain(wave => wave.computers.size > 0)
+}
+
 pub data LeftOut { cluster: Cluster, obstacle: Obstacle }
 
 // A cluster that's left out is given the first of these that applies.

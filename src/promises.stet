@@ -220,6 +220,14 @@ pub spec fn keeps_inventory(before: State, after: State) -> Bool {
   identical(after, State { ..before, bookings: after.bookings })
 }
 
+// These are the draft's wave for the week or, with no week, all of its waves.
+pub spec fn are_chosen(drafted: [Wave], week: Week?, chosen: [Wave]) -> Bool {
+  (every wave in chosen { drafted.has(wave) and (week is none or week == wave.week) })
+    and every wave in drafted {
+      if week is none or week == wave.week { chosen.has(wave) }
+    }
+}
+
 pub spec fn is_drafted(waves: [Wave], name: Name) -> Bool {
   any wave in waves { wave.computers.has(name) }
 }

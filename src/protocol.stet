@@ -17,8 +17,11 @@ pub type Request =
   | unpin(computer: Name)
   | reset
   | plan(calendar: List<Week>, max_size: Size)
-  | commit(week: Week?)  // With none, the whole draft.
+  | commit(week: Week?, portion: Portion)  // With no week, every wave of the draft.
   | withdraw(Withdrawal)
+
+// How much of each chosen wave a commit books.
+pub type Portion = whole | tested
 
 pub type Query =
   | computer(Name)
@@ -93,8 +96,8 @@ pub fn parse(line: [u8]) -> Request {
     ["plan", first, count, size] =>
       :plan(parse_calendar(first, count), parse_number(size, 1, limits.max_computers))
     ["draft"] => :query(:draft)
-    ["commit", "all"] => :commit(none)
-    ["commit", week] => :commit(parse_week(week))
+    ["commit", choice] => :commit(parse_week_or_all(choice), :whole)
+    ["commit", choice, "tested"] => :commit(parse_week_or_all(choice), :tested)
     ["waves"] => :query(:waves)
     ["withdraw", "wave", week] => :withdraw(:wave(parse_week(week)))
     ["withdraw", "computer", name] => :withdraw(:cluster(parse_name(name)))
@@ -123,7 +126,7 @@ table usage(command: Str) -> Str? {
   "blockers" => "BLOCKERS [count]"
   "plan"     => "PLAN first-week weeks computers-per-week"
   "draft"    => "DRAFT"
-  "commit"   => "COMMIT week|ALL"
+  "commit"   => "COMMIT week|ALL [TESTED]"
   "waves"    => "WAVES"
   "withdraw" => "WITHDRAW WAVE week, or WITHDRAW COMPUTER name"
   else       => none
@@ -157,6 +160,10 @@ fn parse_number(word: Str, low: Size, high: Size) -> Size {
 fn parse_week(word: Str) -> Week {
   if time.Date.read(word) is some(date) and Week.of(date) is some(week) { return week }
   fail Rejection(:bad, "a week is its Monday, as YYYY-MM-DD")
+}
+
+fn parse_week_or_all(word: Str) -> Week? {
+  if word == "all" { none } else { parse_week(word) }
 }
 
 fn parse_freeze(first_word: Str, last_word: Str, named: [Str]) -> Freeze {

@@ -35,6 +35,9 @@ test "a word that's missing, extra or misspelled is refused, and never guessed a
     "COMMIT",
     "COMMIT 2030-01-08",
     "COMMIT ALL 2030-01-07",
+    "COMMIT TESTED ALL",
+    "COMMIT ALL TEST",
+    "COMMIT 2030-01-08 TESTED",
     "WITHDRAW WAVE",
     "WITHDRAW COMPUTER a b",
   )

@@ -1,6 +1,7 @@
 // The checks that keep committed waves safe. They read only the saved State, so no session's
 // assumptions can reach them.
 import time
+import ./clusters
 import ./names { Name, Need }
 import ./packing { Wave }
 import ./promises
@@ -19,6 +20,23 @@ pub fn check_cleared(state: State, name: Name) {
   if first_unmet_need(state, state.computer(name)) is some(need) {
     fail Rejection(:not_ready, "{name} needs {need}, which is {state.finding(need).name}")
   }
+}
+
+// Those of the computers that aren't cleared, or that must move with one that isn't.
+pub fn find_held(state: State, computers: [Name]) -> Set<Name> {
+  var seen = Set<Name>(), tested = Set<Name>()
+  for computer in computers {
+    if seen.has(computer) { continue }
+    cluster = clusters.cluster_of(state, computer).computers
+    seen.extend(cluster)
+    if cluster.all(name => is_cleared(state, name)) { tested.extend(cluster) }
+  }
+
+  Set.of(computers).difference(tested)
+}
+
+fn is_cleared(state: State, name: Name) -> Bool {
+  state.computers.get(name) is some(computer) and first_unmet_need(state, computer) is none
 }
 
 pub fn check_whole(state: State, name: Name, group: Group) {

@@ -97,6 +97,32 @@ spec fn has_added(before: State, after: State, computers: [Name], week: Week) ->
   }
 }
 
+// Commits the waves' tested clusters, and returns their other computers, which are held.
+pub fn commit_tested(edit state: State, waves: [Wave], today: time.Date) -> Set<Name> {
+  for wave in waves { check_current(state, wave, today) }
+  held = safety.find_held(state, waves.flat_map(wave => wave.computers))
+  moving = without(waves, held)
+  if moving.is_empty() { fail Rejection(:not_ready, "every computer would be held") }
+  commit(edit state, moving, today)
+  held
+}
+
+// A wave that's out of date is refused, even if the part at fault would be held.
+fn check_current(state: State, wave: Wave, today: time.Date) {
+  weeks.check_not_over(wave.week, today)
+  for computer in wave.computers {
+    state.check_unbooked(computer)
+    state.check_exists(computer)
+  }
+}
+
+// A wave with nothing left is dropped, so that it isn't refused for a week that others have filled.
+fn without(waves: [Wave], held: Set<Name>) -> List<Wave> {
+  waves
+    .map(wave => Wave { ..wave, computers: wave.computers.filter(it => not held.has(it)) })
+    .filter(wave => wave.computers.size > 0)
+}
+
 // A whole wave, or one computer along with all that have to move with it.
 pub type Withdrawal = wave(Week) | cluster(computer: Name)
 

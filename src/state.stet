@@ -175,6 +175,10 @@ pub fn State.booked_between(self, start: Int, end: Int) -> List<Name> {
   @bookings.all_by(it => it.day).from(start).before(end).keys()
 }
 
+pub fn State.check_exists(self, computer: Name) {
+  if not @computers.has(computer) { fail Rejection(:missing, "no computer {computer}") }
+}
+
 pub fn State.check_unbooked(self, computer: Name) {
   if @bookings.get(computer) is some(week) {
     fail Rejection(:booked, "{computer} is in the wave of {week}")

@@ -4,17 +4,17 @@ import server/scenarios { close, move_clock, send_sigterm, start }
 import ./helpers { readme_load, record, send, sign_in, with_server }
 import ./model_replies { listing }
 
-test "planners steer the calendar with freezes and pins" with scenarios {
-  with_server(() => {
-    plan_around_freezes()
-    make_mistakes()
-    pin_privately()
-    pin_in_vain()
-    commit_around_a_new_freeze()
-    freeze_around_waves()
-    restart()
-    freeze_a_week_that_ends()
-  })
+test "planners steer the calendar with freezes and pins" with scenarios { with_server(run_cases) }
+
+pub fn run_cases() {
+  plan_around_freezes()
+  make_mistakes()
+  pin_privately()
+  pin_in_vain()
+  commit_around_a_new_freeze()
+  freeze_around_waves()
+  restart()
+  freeze_a_week_that_ends()
 }
 
 fn plan_around_freezes() {
