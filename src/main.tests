@@ -95,6 +95,20 @@ test "whatever fails, a commit is saved whole or not at all, and a confirmed one
   })
 }
 
+test "whatever fails, a draft's tested part is saved whole or not at all, and is kept if confirmed" {
+  with_server(() => {
+    record_computers("a b c")
+    record(["COMPUTER d app:tax", "ASSUME app:tax"])
+    expect send("ann", "PLAN 2031-01-06 2 2").starts_with("OK 2")
+    reply = simulate(() => send("ann", "COMMIT ALL TESTED"))
+
+    sign_in("after")
+    waves = send("after", "WAVES")
+    tested = "OK 2\nweek=2031-01-06 computers=a,b at_risk=\nweek=2031-01-13 computers=c at_risk="
+    expect waves == tested or (waves == "OK 0" and not reply.starts_with("OK"))
+  })
+}
+
 test "whatever fails, a load is saved whole or not at all, and a confirmed one is kept" {
   with_server(() => {
     record_computers("old")

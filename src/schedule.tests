@@ -1,6 +1,7 @@
 import tasks
 import server/scenarios { day, move_clock }
 import ./helpers { record, record_computers, send, with_server }
+import ./model_replies { listing }
 
 with scenarios
 
@@ -249,5 +250,106 @@ test "a computer is withdrawn with all that must move with it, and can be planne
       week=2030-01-07 computers=d at_risk=
       week=2030-01-21 computers=a,b,c,e at_risk=
       """
+  })
+}
+
+// ## COMMIT TESTED
+
+test "a tested computer is held with an untested one that it must move with, even through others" {
+  with_server(() => {
+    record_computers("a b d")
+    record(["COMPUTER c app:tax", "GROUP pay a b", "GROUP tax b c", "ASSUME app:tax"])
+    plan("ann", "2030-01-07 1 4")
+    expect send("ann", "COMMIT ALL TESTED") == "OK booked=1 held=3"
+    expect send("ann", "DRAFT") == listing(["week=2030-01-07 basis=assumed computers=a,b,c"])
+    expect send("ann", "COMMIT ALL TESTED") == "ERR not_ready every computer would be held"
+
+    record(["REMOVE GROUP tax"])
+    expect send("ann", "COMMIT ALL TESTED") == "OK booked=2 held=1"
+    expect send("bo", "WAVES") == listing(["week=2030-01-07 computers=a,b,d at_risk="])
+  })
+}
+
+test "a new group holds a computer if its partner is untested, and otherwise refuses the commit" {
+  with_server(() => {
+    record(["COMPUTER a", "COMPUTER b", "COMPUTER c app:tax", "ASSUME app:tax"])
+    plan("ann", "2030-01-07 {each(1, 2)} 2")  // So c is left out, or has the second week.
+    record(["GROUP tax b c"])
+    expect send("ann", "COMMIT 2030-01-07 TESTED") == "OK booked=1 held=1"
+    record(["FINDING app:tax compatible"])
+    expect send("ann", "COMMIT ALL TESTED") == "ERR divided group tax wouldn't move together"
+  })
+}
+
+test "a wave that's out of date is refused, even if it would be held" {
+  with_server(() => {
+    record(["COMPUTER a app:tax", "COMPUTER b", "ASSUME app:tax", "PIN a 2030-01-07"])
+    draft = send("ann", "PLAN 2030-01-07 2 1")
+    reason = each("past", "missing", "booked")
+    match reason {
+      "past" => move_clock(day * 7)
+      "missing" => record(["REMOVE COMPUTER a"])
+      else => {
+        record(["FINDING app:tax compatible"])
+        plan("bo", "2030-01-07 1 1")
+        expect send("bo", "COMMIT ALL") == "OK booked=1"
+        record(["FINDING app:tax incompatible"])
+      }
+    }
+
+    waves = send("ann", "WAVES")
+    expect send("ann", "COMMIT {each("ALL", "2030-01-07")} TESTED").starts_with("ERR {reason} ")
+    expect send("ann", "DRAFT") == draft
+    expect send("ann", "WAVES") == waves
+  })
+}
+
+test "a held computer takes no room in its week, and counts as a working desk" {
+  with_server(() => {
+    record(["COMPUTER b", "COMPUTER c app:tax", "ASSUME app:tax"])
+    plan("ann", "2030-01-07 1 2")
+    record_computers("a")
+    plan("bo", "2030-01-07 1 1")
+    expect send("bo", "COMMIT ALL") == "OK booked=1"
+    record(["COUNTER x 1 b c"])
+    expect send("ann", "COMMIT ALL TESTED") == "OK booked=1 held=1"
+
+    record(["FINDING app:tax compatible"])
+    expect send("ann", "COMMIT ALL TESTED").starts_with("ERR full ")
+    expect send("bo", "WITHDRAW COMPUTER a") == "OK withdrawn=1"
+    expect send("ann", "COMMIT ALL TESTED").starts_with("ERR understaffed ")
+  })
+}
+
+test "a week that others have overfilled doesn't stop a commit that books nothing in it" {
+  with_server(() => {
+    record(["COMPUTER c", "COMPUTER d app:tax", "ASSUME app:tax"])
+    plan("ann", "2030-01-07 2 1")
+    record_computers("a b")
+    plan("bo", "2030-01-14 1 2")
+    expect send("bo", "COMMIT ALL") == "OK booked=2"
+    expect send("ann", "COMMIT ALL TESTED") == "OK booked=1 held=1"
+  })
+}
+
+test "when a commit races with a finding, each computer is either booked or still drafted" {
+  with_server(() => {
+    (before, after, at_risk) =
+      each(("compatible", "incompatible", "b"), ("untested", "compatible", ""))
+    record(["COMPUTER a", "COMPUTER b app:tax", "ASSUME app:tax"])
+    plan("ann", "2030-01-07 1 2")
+    record(["FINDING app:tax {before}"])
+    requests = [("ann", "COMMIT ALL TESTED"), ("bo", "FINDING app:tax {after}")]
+    replies = simulate(only: [], () => tasks.map(requests, ((who, line)) => send(who, line)))
+
+    expect replies[1] == "OK"
+    if replies[0] == "OK booked=2 held=0" {
+      expect send("ann", "WAVES") == listing(["week=2030-01-07 computers=a,b at_risk={at_risk}"])
+      expect send("ann", "DRAFT") == "OK 0"
+    } else {
+      expect replies[0] == "OK booked=1 held=1"
+      expect send("ann", "WAVES") == listing(["week=2030-01-07 computers=a at_risk="])
+      expect send("ann", "DRAFT") == listing(["week=2030-01-07 basis=assumed computers=b"])
+    }
   })
 }
