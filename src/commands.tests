@@ -69,17 +69,18 @@ fn Trial.step(edit self, edit planner: Planner) {
   if planner.open_load.take() is some(changes) {
     if @dice.below(6) == 0 { planner.reconnect() } else { @end_load(planner, changes) }
   } else {
-    match @dice.below(50) {
+    match @dice.below(56) {
       0..=12 => @record(planner, @dice.change())
       13 | 14 => @begin_load(edit planner)
       15..=18 => @withdraw(planner)
       19..=21 => @assume(edit planner)
       22 | 23 => @retract(edit planner)
       24..=29 => @plan(edit planner)
-      30..=37 => @commit(edit planner)
-      38..=45 => @pin(edit planner)
-      46 | 47 => @unpin(edit planner)
-      48 => planner.reset()
+      30..=37 => @commit(edit planner, is_tested: false)
+      38..=43 => @commit_tested(edit planner)
+      44..=51 => @pin(edit planner)
+      52 | 53 => @unpin(edit planner)
+      54 => planner.reset()
       else => planner.reconnect()
     }
   }
@@ -214,26 +215,50 @@ fn Trial.plan(edit self, edit planner: Planner) {
   planner.draft.check(@office, planner.assumed)
 }
 
+// Few random drafts mix tested and assumed computers, so this often makes one, and lets it age.
+fn Trial.commit_tested(edit self, edit planner: Planner) {
+  if @dice.below(3) > 0 {
+    @record(planner, :finding(@dice.one_of(model.needs), "compatible"))
+    @record(planner, :finding(@dice.one_of(model.needs), "untested"))
+    @withdraw(planner)
+    for _ in 0..3 { @assume(edit planner) }
+    @plan(edit planner)
+    for _ in 0..@dice.below(3) { @record(planner, @dice.change()) }
+  }
+
+  @commit(edit planner, is_tested: true)
+}
+
 // Chooses all of the draft, one of its weeks, or a week that may not be in it.
-fn Trial.commit(edit self, edit planner: Planner) {
+fn Trial.commit(edit self, edit planner: Planner, is_tested: Bool) {
   if planner.draft.waves().is_empty() and @dice.below(4) > 0 { @plan(edit planner) }
   drafted_weeks: List<Text> = planner.draft.waves().map(it => it.0)
   choice = @dice.one_of(drafted_weeks + ["ALL", "ALL", @dice.one_of(model.weeks)])
   waves = planner.draft.waves().filter(it => choice == "ALL" or it.0 == choice)
 
+  chosen: List<Text> = waves.flat_map(it => it.1)
+  held = chosen.filter(it => is_tested and not @office.blockers(@office.linked(it), []).is_empty())
+
   var next = copy @office, faults = fault_if(waves.is_empty(), "missing")
+  faults += fault_if(held.any(it => not @office.uses.has(it)), "missing")
+  faults += fault_if(held.any(it => @office.week_of(it) is not none), "booked")
   for (week, wave) in waves {
-    next = next.with_wave(week, wave)
+    moving = wave.filter(it => not held.has(it))
+    next = next.with_wave(week, moving)
     faults += fault_if(@office.is_over(week), "past")
-    faults += fault_if(not @office.blockers(wave, []).is_empty(), "not_ready")
-    faults += fault_if(next.wave(week).size > planner.draft.max_size, "full")
+    faults += fault_if(not @office.blockers(moving, []).is_empty(), "not_ready")
+    faults += fault_if(moving.size > 0 and next.wave(week).size > planner.draft.max_size, "full")
   }
 
-  confirmation = "OK booked={waves.sum(it => it.1.size)}"
-  if planner.attempt("COMMIT {choice}", faults + next.faults(), confirmation) {
+  faults += fault_if(faults.is_empty() and held == chosen, "not_ready")
+  (request, confirmation) = if is_tested {
+    ("COMMIT {choice} TESTED", "OK booked={chosen.size - held.size} held={held.size}")
+  } else {
+    ("COMMIT {choice}", "OK booked={chosen.size}")
+  }
+
+  if planner.attempt(request, faults + next.faults(), confirmation) {
     @office = next
-    for (week, _) in waves {
-      planner.draft.rows.retain(row => not row.starts_with("week={week} "))
-    }
+    planner.draft.remove(chosen.filter(it => not held.has(it)))
   }
 }

@@ -15,6 +15,14 @@ pub fn Draft.waves(self) -> List<(Text, List<Text>)> {
   @rows.filter(row => row.starts_with("week=")).map(row => (field(row, "week"), computers_in(row)))
 }
 
+// Takes booked computers out of their rows, and drops a row that has none left.
+pub fn Draft.remove(edit self, booked: [Text]) {
+  @rows = @rows.filter_map(row => {
+    rest = computers_in(row).filter(it => not booked.has(it))
+    if rest.is_empty() { none } else { "{row.cut_last('=').0}={rest.join(",")}" }
+  })
+}
+
 pub fn Draft.check(self, office: Office, assumed: [Text]) {
   ready = office.ready(assumed)
   unready =

@@ -55,7 +55,7 @@ fn work_in_secret(edit dice: Dice) {
 fn any_request(edit dice: Dice) -> Text {
   match dice.below(6) {
     0 => shared_change(edit dice)
-    1 => "COMMIT {dice.one_of(model.weeks[..2] + ["ALL"])}"
+    1 => "COMMIT {dice.one_of(model.weeks[..2] + ["ALL"])} {dice.one_of(["", "TESTED"])}"
     else => private_request(edit dice)
   }
 }
