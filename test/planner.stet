@@ -45,7 +45,7 @@ pub fn send_each(edit client: listener.Connection, count: Size, line: fn(Int) ->
 
 pub fn expect_rows(edit client: listener.Connection, request: Str, count: Int) {
   expect_reply(edit client, request, "OK {count}")
-  for _ in 0..count { _ = client.read_line(1 << 20) }
+  for _ in 0..count { _ = client.read_line(2 << 20) }
 }
 
 pub fn expect_reply(edit client: listener.Connection, request: Str, expected: Str) {

@@ -16,6 +16,8 @@ fn main() {
     plan_unpinned(edit client)
     pin_everything(edit client)
     plan_and_commit(edit client)
+    commit_tested_part(edit client)
+    hold_a_long_chain(edit client)
   })
 
   if exec.stop(server, :term, 10s) is not :exited(0) { panic("the server didn't stop cleanly") }
@@ -54,6 +56,30 @@ fn pin_everything(edit client: listener.Connection) {
 fn plan_and_commit(edit client: listener.Connection) {
   expect_in_time(() => expect_rows(edit client, "PLAN {week(0)} {week_count} 40", 500))
   expect_in_time(() => expect_reply(edit client, "COMMIT ALL", "OK booked={computer_count}"))
+}
+
+// One computer of each wave is held.
+fn commit_tested_part(edit client: listener.Connection) {
+  withdraw_all(edit client, 40)
+  load(edit client, 500, i => "COMPUTER {name(19_500 + i)} app:tax")
+  expect_reply(edit client, "ASSUME app:tax", "OK")
+  expect_rows(edit client, "PLAN {week(0)} {week_count} 40", 500)
+  expect_in_time(() => expect_reply(edit client, "COMMIT ALL TESTED", "OK booked=19500 held=500"))
+}
+
+// Overlapping groups tie every computer but one to those that are untested.
+fn hold_a_long_chain(edit client: listener.Connection) {
+  withdraw_all(edit client, 39)
+  load(edit client, computer_count - 2, i => "GROUP {name(i)} {name(i + 1)} {name(i + 2)}")
+  for line in ["RESET", "ASSUME app:tax"] { expect_reply(edit client, line, "OK") }
+  expect_rows(edit client, "PLAN {week(0)} 1 {computer_count}", 1)
+  expect_in_time(() => expect_reply(edit client, "COMMIT ALL TESTED", "OK booked=1 held=19999"))
+}
+
+fn withdraw_all(edit client: listener.Connection, wave_size: Int) {
+  for i in 0..500 {
+    expect_reply(edit client, "WITHDRAW WAVE {week(i)}", "OK withdrawn={wave_size}")
+  }
 }
 
 fn expect_in_time(exchange: fn() fails listener.EndReason) {
