@@ -80,6 +80,43 @@ fn add_new(edit found: Set<Name>, edit to_visit: List<Name>, members: [Name]) {
   }
 }
 
+// So one search serves for every computer that it finds.
+pub proof fn is_shared_by_its_members(
+  state: State,
+  computer: Name,
+  cluster: List<Name>,
+  member: Name,
+) {
+  require promises.is_cluster_of(state, computer, cluster) and cluster.has(member)
+  claim promises.is_cluster_of(state, member, cluster)
+
+  prove every moved: List<Name> {
+    if moved.has(member) and promises.divides_no_group(state, moved) { moved.has(computer) }
+  } by {
+    moves_with_member(state, computer, cluster, member, moved)
+  }
+}
+
+// If `member` could move without `computer`, the rest of the cluster could move without `member`.
+proof fn moves_with_member(
+  state: State,
+  computer: Name,
+  cluster: List<Name>,
+  member: Name,
+  moved: List<Name>,
+) {
+  require promises.is_cluster_of(state, computer, cluster) and cluster.has(member)
+  require moved.has(member) and promises.divides_no_group(state, moved)
+  claim moved.has(computer)
+
+  rest: List<Name> = cluster.filter(it => not moved.has(it))
+  prove every it: Name { rest.has(it) == (cluster.has(it) and not moved.has(it)) }
+  prove promises.divides_no_group(state, rest)
+  prove promises.must_move_with(state, computer, member)
+  prove not rest.has(member)
+  prove not rest.has(computer)
+}
+
 // ## The search's invariants
 
 spec fn is_on_track(state: State, start: Name, found: Set<Name>, to_visit: [Name]) -> Bool {

@@ -132,6 +132,18 @@ fn commit(edit session: Session, week: Week?, portion: Portion) -> Text {
 
   claim if succeeds { schedule.commit returned _ }
 
+  // The draft loses just the computers that were booked.
+  claim identical(session.draft.left_out, (old session).draft.left_out)
+  claim if succeeds and portion is :whole {
+    promises.keeps_held(drafted, session.draft.waves, week, Set())
+  }
+
+  claim if succeeds and portion is :tested {
+    any schedule.commit_tested returned held {
+      promises.keeps_held(drafted, session.draft.waves, week, held)
+    }
+  }
+
   waves = session.draft.waves.filter(wave => wave.is_chosen(week))
   if waves.is_empty() { fail Rejection(:missing, "no such wave in the draft") }
   held = database.change(rules.no_caller(), (state, tx) => {

@@ -19,6 +19,8 @@ pub fn Wave.is_chosen(self, week: Week?) -> Bool { week is none or week == @week
 
 // After a commit, the chosen waves keep just their held computers, and leave if they have none.
 pub fn Draft.keep_held(edit self, week: Week?, held: Set<Name>) {
+  claim promises.keeps_held(old @waves, @waves, week, held)
+
   for edit wave in @waves {
     if wave.is_chosen(week) { wave.computers.retain(computer => held.has(computer)) }
   }

@@ -244,6 +244,15 @@ pub spec fn books_exactly(before: State, after: State, waves: [Wave]) -> Bool {
     }
 }
 
+// What `State.rules` needs to know of new bookings.
+pub spec fn books_safely(before: State, after: State, today: time.Date) -> Bool {
+  books_only_cleared(before, after)
+    and books_no_past_week(before, after, today)
+    and all_whole(after)
+    and all_staffed(after, today)
+    and if obeys_freezes(before, today) { obeys_freezes(after, today) }
+}
+
 pub spec fn wave_size(state: State, week: Week) -> Int {
   state.bookings.rows_with(it => it.week, week).size()
 }
@@ -285,6 +294,50 @@ pub spec fn are_apart(waves: [Wave]) -> Bool {
         and every name in waves[i].computers { not waves[j].computers.has(name) }
     }
   }
+}
+
+// ## What a commit holds
+
+// The computer is cleared, and so are all that must move with it.
+pub spec fn is_tested(state: State, name: Name) -> Bool {
+  every other: Name {
+    if must_move_with(state, name, other) { is_cleared(state, other) }
+  }
+}
+
+// Each of the waves' computers was in no wave. It's still in none if it's held, and is otherwise in
+// its own. No other has changed.
+pub spec fn books_all_but(before: State, after: State, waves: [Wave], held: Set<Name>) -> Bool {
+  (every wave in waves {
+    every name in wave.computers {
+      is_waiting(before, name)
+        and after.bookings.row(name) == if held.has(name) { none } else { some(wave.week) }
+    }
+  })
+    and every name: Name {
+      is_drafted(waves, name) or after.bookings.row(name) == before.bookings.row(name)
+    }
+}
+
+pub spec fn is_drafted_for(waves: [Wave], name: Name, week: Week) -> Bool {
+  any wave in waves { wave.week == week and wave.computers.has(name) }
+}
+
+// A computer stays drafted for its week exactly if it's held or its wave wasn't chosen.
+pub spec fn keeps_held(before: [Wave], after: [Wave], chosen: Week?, held: Set<Name>) -> Bool {
+  every name: Name {
+    every week: Week {
+      is_drafted_for(after, name, week)
+        == (is_drafted_for(before, name, week)
+          and (held.has(name) or (chosen is not none and chosen != week)))
+    }
+  }
+}
+
+// The week isn't over, and each computer is in the inventory and in no wave.
+pub spec fn is_current(state: State, wave: Wave, today: time.Date) -> Bool {
+  wave.week.day_number() + 6 >= today.day_number()
+    and every name in wave.computers { is_waiting(state, name) }
 }
 
 // ## What a withdrawal does

@@ -24,10 +24,23 @@ pub fn check_cleared(state: State, name: Name) {
 
 // Those of the computers that aren't cleared, or that must move with one that isn't.
 pub fn find_held(state: State, computers: [Name]) -> Set<Name> {
+  claim every name: Name {
+    result.has(name) == (computers.has(name) and not promises.is_tested(state, name))
+  }
+
   var seen = Set<Name>(), tested = Set<Name>()
-  for computer in computers {
+  for done, computer in computers {
+    invariant every it in computers[..done] { seen.has(it) }
+    invariant every it: Name {
+      tested.has(it) == (seen.has(it) and promises.is_tested(state, it))
+    }
+
     if seen.has(computer) { continue }
     cluster = clusters.cluster_of(state, computer).computers
+    prove every it in cluster { promises.is_cluster_of(state, it, cluster) } by {
+      clusters.is_shared_by_its_members(state, computer, cluster, it)
+    }
+
     seen.extend(cluster)
     if cluster.all(name => is_cleared(state, name)) { tested.extend(cluster) }
   }

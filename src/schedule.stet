@@ -17,7 +17,7 @@ pub fn commit(edit state: State, waves: [Wave], today: time.Date) {
   claim promises.keeps_inventory(old state, state)
   claim if succeeds { promises.books_exactly(old state, state, waves) }
   claim if succeeds { promises.are_unfrozen(state, waves) }
-  claim if succeeds { promises.books_no_past_week(old state, state, today) }
+  claim if succeeds { promises.books_safely(old state, state, today) }
   claim if succeeds and promises.are_apart(waves) {
     every wave in waves { promises.has_room(state, wave, 0) }
   }
@@ -37,6 +37,7 @@ pub fn commit(edit state: State, waves: [Wave], today: time.Date) {
   for done, wave in waves {
     invariant promises.keeps_bookings(old state, state)
     invariant promises.keeps_inventory(old state, state)
+    invariant promises.books_only_cleared(old state, state)
     invariant promises.books_no_past_week(old state, state, today)
     invariant promises.books_exactly(old state, state, waves[..done])
     invariant if promises.are_apart(waves) {
@@ -57,6 +58,7 @@ pub fn commit(edit state: State, waves: [Wave], today: time.Date) {
 
 fn book_wave(edit state: State, wave: Wave, today: time.Date) {
   claim if promises.can_book(old state, wave, today) { succeeds }
+  claim if succeeds { promises.books_only_cleared(old state, state) }
   claim if succeeds { promises.books_no_past_week(old state, state, today) }
   claim promises.keeps_bookings(old state, state)
   claim promises.keeps_inventory(old state, state)
@@ -99,16 +101,50 @@ spec fn has_added(before: State, after: State, computers: [Name], week: Week) ->
 
 // Commits the waves' tested clusters, and returns their other computers, which are held.
 pub fn commit_tested(edit state: State, waves: [Wave], today: time.Date) -> Set<Name> {
+  claim promises.keeps_bookings(old state, state)
+  claim promises.keeps_inventory(old state, state)
+  claim if succeeds { promises.books_safely(old state, state, today) }
+  claim if succeeds { promises.books_all_but(old state, state, waves, result) }
+  claim if succeeds {
+    every name: Name {
+      result.has(name)
+        == (promises.is_drafted(waves, name) and not promises.is_tested(old state, name))
+    }
+  }
+
+  claim if succeeds and promises.are_apart(waves) {
+    every wave in waves {
+      if any name in wave.computers { not result.has(name) } { promises.has_room(state, wave, 0) }
+    }
+  }
+
+  // These are the only refusals, besides those that `commit` makes of the tested part.
+  spec may_go_ahead = (every wave in waves { promises.is_current(old state, wave, today) })
+    and any wave in waves {
+      any name in wave.computers { promises.is_tested(old state, name) }
+    }
+
+  claim (commit called) == may_go_ahead
+  claim succeeds == (commit returned _)
+  claim before commit(_, part, _) {
+    any safety.find_held returned found { are_rests_of(waves, found, part) }
+  }
+
   for wave in waves { check_current(state, wave, today) }
   held = safety.find_held(state, waves.flat_map(wave => wave.computers))
   moving = without(waves, held)
   if moving.is_empty() { fail Rejection(:not_ready, "every computer would be held") }
+  spec first = moving[0].computers[0]
+  prove promises.is_drafted(waves, first) and promises.is_tested(state, first)
   commit(edit state, moving, today)
+  proof booking_the_rests_books_all_but_the_held(old state, state, waves, held, moving)
   held
 }
 
 // A wave that's out of date is refused, even if the part at fault would be held.
 fn check_current(state: State, wave: Wave, today: time.Date) {
+  claim succeeds == promises.is_current(state, wave, today)
+
   weeks.check_not_over(wave.week, today)
   for computer in wave.computers {
     state.check_unbooked(computer)
@@ -118,9 +154,57 @@ fn check_current(state: State, wave: Wave, today: time.Date) {
 
 // A wave with nothing left is dropped, so that it isn't refused for a week that others have filled.
 fn without(waves: [Wave], held: Set<Name>) -> List<Wave> {
-  waves
-    .map(wave => Wave { ..wave, computers: wave.computers.filter(it => not held.has(it)) })
-    .filter(wave => wave.computers.size > 0)
+  claim are_rests_of(waves, held, result)
+  claim if promises.are_apart(waves) { promises.are_apart(result) }
+
+  var rests = List<Wave>()
+  for done, wave in waves {
+    invariant are_rests_of(waves[..done], held, rests)
+    invariant if promises.are_apart(waves) { promises.are_apart(rests) }
+
+    rest = Wave { ..wave, computers: wave.computers.filter(it => not held.has(it)) }
+    prove is_rest_of(wave, held, rest)
+    if rest.computers.size > 0 { rests.push(rest) }
+  }
+
+  rests
+}
+
+// These are the waves without their held computers, and none is empty.
+spec fn are_rests_of(waves: [Wave], held: Set<Name>, rests: [Wave]) -> Bool {
+  (every rest in rests {
+    rest.computers.size > 0 and any wave in waves { is_rest_of(wave, held, rest) }
+  })
+    and every wave in waves {
+      every name in wave.computers {
+        held.has(name) or any rest in rests { is_rest_of(wave, held, rest) }
+      }
+    }
+}
+
+spec fn is_rest_of(wave: Wave, held: Set<Name>, rest: Wave) -> Bool {
+  rest.week == wave.week and rest.max_size == wave.max_size and every name: Name {
+    rest.computers.has(name) == (wave.computers.has(name) and not held.has(name))
+  }
+}
+
+proof fn booking_the_rests_books_all_but_the_held(
+  before: State,
+  after: State,
+  waves: [Wave],
+  held: Set<Name>,
+  rests: [Wave],
+) {
+  require are_rests_of(waves, held, rests) and promises.books_exactly(before, after, rests)
+  require every wave in waves {
+    every name in wave.computers { promises.is_waiting(before, name) }
+  }
+
+  claim promises.books_all_but(before, after, waves, held)
+
+  prove every name: Name {
+    if promises.is_drafted(rests, name) { promises.is_drafted(waves, name) and not held.has(name) }
+  }
 }
 
 // A whole wave, or one computer along with all that have to move with it.
