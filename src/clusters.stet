@@ -111,10 +111,6 @@ proof fn moves_with_member(
 
   rest: List<Name> = cluster.filter(it => not moved.has(it))
   prove every it: Name { rest.has(it) == (cluster.has(it) and not moved.has(it)) }
-  prove promises.divides_no_group(state, rest)
-  prove promises.must_move_with(state, computer, member)
-  prove not rest.has(member)
-  prove not rest.has(computer)
 }
 
 // ## The search's invariants

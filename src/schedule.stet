@@ -131,7 +131,7 @@ pub fn commit_tested(edit state: State, waves: [Wave], today: time.Date) -> Set<
   }
 
   for wave in waves { check_current(state, wave, today) }
-  held = safety.find_held(state, waves.flat_map(wave => wave.computers))
+  held = safety.find_held(state, computers_of(waves))
   moving = without(waves, held)
   if moving.is_empty() { fail Rejection(:not_ready, "every computer would be held") }
   spec first = moving[0].computers[0]
@@ -152,16 +152,21 @@ fn check_current(state: State, wave: Wave, today: time.Date) {
   }
 }
 
+fn computers_of(waves: [Wave]) -> List<Name> {
+  claim every name: Name { result.has(name) == promises.is_drafted(waves, name) }
+
+  var computers = List<Name>()
+  for wave in waves { computers.extend(wave.computers) }
+  computers
+}
+
 // A wave with nothing left is dropped, so that it isn't refused for a week that others have filled.
 fn without(waves: [Wave], held: Set<Name>) -> List<Wave> {
   claim are_rests_of(waves, held, result)
   claim if promises.are_apart(waves) { promises.are_apart(result) }
 
   var rests = List<Wave>()
-  for done, wave in waves {
-    invariant are_rests_of(waves[..done], held, rests)
-    invariant if promises.are_apart(waves) { promises.are_apart(rests) }
-
+  for wave in waves {
     rest = Wave { ..wave, computers: wave.computers.filter(it => not held.has(it)) }
     prove is_rest_of(wave, held, rest)
     if rest.computers.size > 0 { rests.push(rest) }
@@ -201,10 +206,6 @@ proof fn booking_the_rests_books_all_but_the_held(
   }
 
   claim promises.books_all_but(before, after, waves, held)
-
-  prove every name: Name {
-    if promises.is_drafted(rests, name) { promises.is_drafted(waves, name) and not held.has(name) }
-  }
 }
 
 // A whole wave, or one computer along with all that have to move with it.
