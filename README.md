@@ -1,6 +1,6 @@
 # Desktop migration wave drafts
 
-A TCP server for planning an office's move to a new desktop system. Planners load the computers, the compatibility findings, the groups that must move together and the public counters. Each connection is a private session, in which a planner can assume fixes, see what they'd unblock, and draft weekly waves. Freezes keep computers out of some weeks, and pins give them an agreed one. A wave commits only on real findings.
+A TCP server for planning an office's move to a new desktop system. Planners load the computers, the compatibility findings, the groups that must move together and the public counters. Each connection is a private session, in which a planner can assume fixes, see what they'd unblock, and draft weekly waves. Freezes keep computers out of some weeks, and pins give them an agreed one. A wave commits only on real findings, either whole or just its tested part.
 
 ## Running it
 
@@ -49,6 +49,11 @@ Connect with a client such as `nc 127.0.0.1 7000`, and type what follows each `>
     > WAVES
     OK 1
     week=2035-01-01 computers=desk1 at_risk=
+    > COMMIT ALL TESTED
+    OK booked=1 held=2
+    > DRAFT
+    OK 1
+    week=2035-01-15 basis=assumed computers=tax1,tax2
 
 ## The protocol
 
@@ -75,7 +80,7 @@ The reply is `OK …` or `ERR reason detail`, and a listing is `OK n` followed b
 | `READY [NEW]` | Lists the ready groups and lone computers that are in no wave. With `NEW`, just those that the assumed fixes made ready. |
 | `BLOCKERS [count]` | Ranks the remaining blockers. `alone` is how many computers that one fix would make ready, and `total` also counts those that have other blockers. |
 | `PLAN first-week weeks computers-per-week` | Packs what's ready into a new draft, around the freezes and what's already committed. Pinned units are placed first. Frozen weeks count among the plan's weeks. |
-| `DRAFT` | Lists what's still uncommitted of the draft. |
+| `DRAFT` | Lists what's still uncommitted of the draft. A wave keeps the `basis` that PLAN gave it. |
 | `RESET` | Forgets the assumed fixes, the pins and the draft. |
 
 | The committed waves, which are shared and saved | |
@@ -111,7 +116,7 @@ These time limits also end a connection. The last may give `busy`, and the other
 | Under 4 seconds | Finishing a command that has arrived, once the server is told to stop. It doesn't wait for the next command, or for the next line of a load. |
 | Up to 5 seconds | Waiting to be let in while the server is overloaded, and again for sending `LOGIN` while it's full. |
 
-The other limits are 20,000 computers, each with 250 needs and in 20 groups; 50,000 different needs, findings or assumed fixes; 20,000 groups; 200 desks at a counter; 1,000 freezes, and 20 that name any one computer; 20,000 pins in a session; 520 weeks in a plan; 64 bytes in a name; 256 KiB in a line; and 10,000 lines or 4 MiB in a load. An inventory at those limits took 800 MB of memory, and the most freezes took about 130 MB. The slowest one-line commands, PLAN and COMMIT, took about 2 seconds. A 4 MiB load that kept replacing groups of 10,000 computers took 20 seconds. Other writes wait while a load is applied, and queries don't.
+The other limits are 20,000 computers, each with 250 needs and in 20 groups; 50,000 different needs, findings or assumed fixes; 20,000 groups; 200 desks at a counter; 1,000 freezes, and 20 that name any one computer; 20,000 pins in a session; 520 weeks in a plan; 64 bytes in a name; 256 KiB in a line; and 10,000 lines or 4 MiB in a load. An inventory at those limits took 800 MB of memory, and the most freezes took about 130 MB. The slowest one-line commands, PLAN and COMMIT, took 2 to 3 seconds, and about 4 with TESTED. A 4 MiB load that kept replacing groups of 10,000 computers took 20 seconds. Other writes wait while a load is applied, and queries don't.
 
 ## What's proved, and what's tested
 
@@ -133,8 +138,11 @@ Each of these starts from a request that has been parsed, and stops before its r
 | Proved | Where the proof stops, and tests take over |
 |-|-|
 | PLAN never divides a unit, or puts a pinned one in another week. Each pinned computer that exists and isn't booked is in a wave of the draft, or in a `left_out` row. | That the row's reason is the right one, that a unit isn't left out when it would fit, and that PIN and UNPIN record what they're given. |
-| A commit books every computer of the chosen waves in its wave's week. It books or frees no other, and leaves the inventory alone. | The rest of what PLAN put in the draft, and what a commit leaves of it. |
-| A commit keeps each week within its plan's size. The checks refuse waves only if a week is over or full, a computer is missing, booked, frozen or not ready, or a group would be divided or a counter short. | Both assume that the draft has no week or computer twice. |
+| A commit without TESTED books every computer of the chosen waves in its wave's week. It books or frees no other, and leaves the inventory alone. | The rest of what PLAN put in the draft. |
+| With TESTED, a computer of the chosen waves is held exactly if it, or one that it must move with, has a need that hasn't been found compatible. A held computer is in no committed wave, and the others are booked in their waves' weeks. No other is booked or freed, and the inventory is left alone. | The counts in the reply. |
+| After either commit, the chosen waves keep just their held computers, in the same weeks. The other waves' computers and the `left_out` rows stay. | That a wave keeps its `basis` and its plan's size, and that an empty one leaves the draft. |
+| A commit with TESTED is refused if a chosen week is over, a computer of a chosen wave is missing or booked, or all would be held. Otherwise it's judged as a plain commit of just the computers that aren't held. | Which reason is given, if there are several. |
+| A commit keeps each week that it adds to within its plan's size. Without TESTED, the checks refuse waves only if a week is over or full, a computer is missing, booked, frozen or not ready, or a group would be divided or a counter short. | Both assume that the draft has no week or computer twice. |
 | A withdrawal frees exactly the named wave, or the named computer and all that must move with it, and leaves the inventory alone. It's refused only if that wave is empty, or that computer is in none. | The count in its reply. |
 | An edit that's accepted is recorded just as it was given, and changes no other computer, finding, group, counter or freeze. No edit changes a committed wave. The checks refuse a finding only if it would be one too many. | That other valid edits are accepted, and the count of each need's computers, which ASSUME and a quota use. |
 | Only edits, loads, COMMIT and WITHDRAW save anything, so assuming, pinning, planning and asking leave nothing in the saved data. The compiler checks that sessions share no other data, apart from the limit on sign-in attempts. | That no reply depends on another session's assumptions, pins or draft. Nothing checks what the server's speed or free memory may give away. |
@@ -149,6 +157,6 @@ The rest is only tested: parsing and the wording of replies, READY, BLOCKERS and
 - src/privacy.tests plays a random story with and without one session's assumptions, pins, drafts and refused commits. The other sessions have to be sent the same replies.
 - Other tests simulate races, crashes and disk failures, and test/run.stet migrates 20,000 computers on the built server.
 - test/crowd.stet lets in planners until the built server is `busy`, and has them all send the largest requests at once under a memory limit.
-- test/steering.stet times PLAN and COMMIT on the built server, at the limits on computers, freezes and pins.
+- test/steering.stet times PLAN and both forms of COMMIT on the built server, at the limits on computers, freezes and pins.
 
 The time limits on computing and a full server are the listener library's defaults, and have no tests here.
