@@ -126,28 +126,28 @@ The proofs take the store library on trust: that it keeps rows and indexes as it
 - A computer enters a committed wave only if every need recorded for it has been found compatible, and the week isn't over.
 - A group's computers are all in the same committed wave, or none is in any.
 - No change takes a computer from one wave to another. It can't be in two, since one week is saved for each computer.
-- Every counter keeps its required number of working desks in each week that isn't over. That assumes that the clock isn't set back into an earlier week.
-- In a week that isn't over, no committed wave has a computer that's frozen in that week. That assumes the same of the clock.
+- Every counter keeps its required number of working desks in each week that isn't over. A desk counts as working in every week but its wave's, even if it's `at_risk`.
+- In a week that isn't over, no committed wave has a computer that's frozen in that week.
 - Every computer in a wave, in a group, at a counter or named by a freeze is in the inventory. So READY, BLOCKERS, PLAN and WAVES never look up one that's missing.
 
-Those rules hold because they're checked on every change that could break them, which is then refused. The proofs (src/state.stet) show that the checks are right and that nothing skips them.
+Those rules hold because they're checked on every change that could break them, which is then refused. The proofs (src/state.stet) show that the checks are right and that nothing skips them. The rules on counters and freezes assume that the clock isn't set back into an earlier week.
 
 ### Proved of the commands
-Each of these starts from a request that has been parsed, and stops before its reply is worded.
+Each of these starts from a request that has been parsed, and stops before its reply is worded. Where a rule says what "the checks" refuse, it's only tested that nothing else refuses the command.
 
 | Proved | Where the proof stops, and tests take over |
 |-|-|
-| PLAN never divides a unit, or puts a pinned one in another week. Each pinned computer that exists and isn't booked is in a wave of the draft, or in a `left_out` row. | That the row's reason is the right one, that a unit isn't left out when it would fit, and that PIN and UNPIN record what they're given. |
+| The plan that PLAN works out never divides a unit, or puts a pinned one in another week. Each pinned computer that exists and isn't booked is in one of its waves, or in a `left_out` row. | That this plan becomes the draft unchanged, that the row's reason is the right one, that a unit isn't left out when it would fit, and that PIN and UNPIN record what they're given. |
 | A commit without TESTED books every computer of the chosen waves in its wave's week. It books or frees no other, and leaves the inventory alone. | The rest of what PLAN put in the draft. |
-| With TESTED, a computer of the chosen waves is held exactly if it, or one that it must move with, has a need that hasn't been found compatible. A held computer is in no committed wave, and the others are booked in their waves' weeks. No other is booked or freed, and the inventory is left alone. | The counts in the reply. |
+| With TESTED, a computer of the chosen waves is held, and stays unbooked, if any computer of its unit has a need that hasn't been found compatible. All the rest are booked in their waves' weeks. No other computer is booked or freed, and the inventory is left alone. | The counts in the reply. |
 | After either commit, the chosen waves keep just their held computers, in the same weeks. The other waves' computers and the `left_out` rows stay. | That a wave keeps its `basis` and its plan's size, and that an empty one leaves the draft. |
-| A commit with TESTED is refused if a chosen week is over, a computer of a chosen wave is missing or booked, or all would be held. Otherwise it's judged as a plain commit of just the computers that aren't held. | Which reason is given, if there are several. |
-| A commit keeps each week that it adds to within its plan's size. Without TESTED, the checks refuse waves only if a week is over or full, a computer is missing, booked, frozen or not ready, or a group would be divided or a counter short. | Both assume that the draft has no week or computer twice. |
-| A withdrawal frees exactly the named wave, or the named computer and all that must move with it, and leaves the inventory alone. It's refused only if that wave is empty, or that computer is in none. | The count in its reply. |
+| A commit with TESTED is refused if a chosen week is over, a computer of a chosen wave is missing or booked, or all would be held. Otherwise the checks treat it as a plain commit of just the computers that aren't held. | Which reason is given, if there are several. |
+| A commit keeps each week that it adds to within the weekly size that the draft records. Without TESTED, the checks refuse waves only if a week is over or full, a computer is missing, booked, frozen or not ready, or a group would be divided or a counter short. | That this size is the one given to PLAN, and that the draft has no week or computer twice, which both rules assume. |
+| A withdrawal frees exactly the named wave, or the named computer and all that must move with it, and leaves the inventory alone. The checks refuse it only if that wave is empty, or that computer is in none. | The count in its reply. |
 | An edit that's accepted is recorded just as it was given, and changes no other computer, finding, group, counter or freeze. No edit changes a committed wave. The checks refuse a finding only if it would be one too many. | That other valid edits are accepted, and the count of each need's computers, which ASSUME and a quota use. |
 | Only edits, loads, COMMIT and WITHDRAW save anything, so assuming, pinning, planning and asking leave nothing in the saved data. The compiler checks that sessions share no other data, apart from the limit on sign-in attempts. | That no reply depends on another session's assumptions, pins or draft. Nothing checks what the server's speed or free memory may give away. |
 | A write or a load is one change. It succeeds only if it was carried out and that change was saved, and is refused only if it wasn't, except that `down` can mean either. A refused command leaves its session as it was. | That the change keeps what was carried out, and that what's saved survives a crash. |
-| The saved data isn't touched while a load is being read. A load is applied only if it has made an edit for each line that isn't blank, and none was refused. | Recognizing `END`, and that each edit is its own line's. |
+| The saved data isn't touched while a load is being read. A load is saved only if none of its edits was refused, and there are as many edits as lines, not counting blank ones. | That reading a load keeps every line and recognizes `END`, and that each edit is what its line says. |
 | No command runs until the library has accepted a token. | That a wrong token is refused. |
 
 ### Only tested
