@@ -65,6 +65,18 @@ test "a load is applied whole or not at all" {
   })
 }
 
+test "a LOAD inside a load closes the connection, and none of either is run" {
+  with_server(() => {
+    record(["COMPUTER a", "COMPUTER b", "GROUP old a b"])
+    script = "LOAD\nGROUP new a b\nLOAD\nCOMPUTER c\nEND\nREMOVE GROUP old\nEND\n"
+    reply = write_bytes("ann", script, 1s)
+    expect send("bo", "LIST GROUPS") == "OK 1\nold"
+    expect send("bo", "LIST COMPUTERS") == "OK 2\na\nb"
+    expect reply.bytes() == "ERR bad a load can't hold another LOAD\n"
+    expect reply.is_closed()
+  })
+}
+
 test "none of a load that's too large is run" {
   with_server(() => {
     lines = "COMPUTER a\n" + "\n".repeat(10_000) + "COMPUTER b\n"
