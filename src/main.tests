@@ -77,6 +77,45 @@ test "a LOAD inside a load closes the connection, and none of either is run" {
   })
 }
 
+type ScriptLine = computer | mistake | blank | open(Spelling) | close
+
+table Spelling | line: Str {
+  upper        | "LOAD"
+  lower        | "load"
+  padded       | " \tLoad \r"
+}
+
+test "however its loads nest, a script is confirmed whole or changes nothing" (
+  lines: [ScriptLine],
+) {
+  with_server(() => {
+    var script = "LOAD\n", depth = 1
+    for index, line in lines {
+      match line {
+        :computer => script.add("COMPUTER pc{index}\n")
+        :mistake => script.add("GROUP pay nobody\n")
+        :blank => script.add("\n")
+        :open(spelling) => {
+          script.add("{spelling.line}\n")
+          depth += 1
+        }
+        :close => if depth > 1 {
+          script.add("END\n")
+          depth -= 1
+        }
+      }
+    }
+
+    reply = write_bytes("ann", script + "COMPUTER last\nEND\n".repeat(depth), 1s)
+    is_sound = lines.all(it => it is :computer | :blank | :close)
+    added = if is_sound { lines.count(it => it is :computer) + 1 } else { 0 }
+    expect send("bo", "LIST COMPUTERS").lines()[0] == "OK {added}"
+    expect reply.bytes().utf8_lossy().count("\n") == 1
+    expect (reply.bytes() == "OK\n") == is_sound
+    expect reply.is_closed() == lines.any(it => it is :open(_))
+  })
+}
+
 test "none of a load that's too large is run" {
   with_server(() => {
     lines = "COMPUTER a\n" + "\n".repeat(10_000) + "COMPUTER b\n"

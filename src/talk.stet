@@ -33,6 +33,9 @@ pub fn handle_connection(edit connection: listener.Connection, tokens: config.To
   claim before respond(_, _, _) { auth_throttle.verify_token_text returned :valid(_) }
   claim never uses saved_state.Store except [respond]
 
+  // If a load isn't read to its END, what follows may be the rest of it, and so never runs.
+  claim before respond(_, _, _) { read_load never failed }
+
   planner = sign_in(edit connection, tokens) else return
   var session = Session(planner)
   connection.idle_timeout = session_idle_timeout
@@ -68,6 +71,11 @@ fn read_load(edit connection: listener.Connection) -> List<List<u8>> {
   // Nobody sees any of a load before its END.
   claim never uses saved_state.Store
   claim if succeeds { last protocol.ends_load returned true }
+
+  // That END is this load's own, since no other load began before it.
+  claim if succeeds {
+    every line in result { not protocol.begins_load(line) }
+  }
 
   var lines = List<List<u8>>(), size = 0
   loop {
