@@ -12,7 +12,7 @@
 5. Nobody else sees my assumptions, my pins or my draft, or gets a different answer because of them, until I commit a wave.
 6. What the server has confirmed is never lost, and what it refused changes nothing, not even my draft.
 7. A signed-in planner who sends each line whole, less than two hours after the one before, is never cut off for being slow to send.
-8. A load is applied whole at its END or not at all, and nobody sees any of it before then.
+8. A load is applied whole at its END or not at all, and nobody sees any of it before then. No line of a refused load takes effect, even if the load has another inside it.
 9. In a week that isn't over, no committed wave has a computer that's frozen in that week.
 10. PLAN never puts a pinned unit in another week, or leaves it out without saying why.
 11. After an accepted commit, each computer of the chosen waves is either booked in its drafted week or still drafted for that week, and never both.

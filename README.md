@@ -69,7 +69,7 @@ The reply is `OK …` or `ERR reason detail`, and a listing is `OK n` followed b
 | `COUNTER name required computer...` | Adds or replaces a counter, which needs `required` of these desks working. |
 | `FREEZE name first-week last-week [computer...]` | Adds or replaces a freeze. Those computers can't move in those weeks, both ends included. With none named it covers every computer, even those added later. It's refused as `frozen` if a committed wave whose week isn't over would break it. |
 | `REMOVE COMPUTER\|GROUP\|COUNTER\|FREEZE name` | Removes one. |
-| `LOAD`, lines of the above, `END` | At `END`, applies all of the lines or none, with one reply. Until then nobody sees the load or waits for it, and if `END` never comes, nothing changes. |
+| `LOAD`, lines of the above, `END` | At `END`, applies all of the lines or none, with one reply. Until then nobody sees the load or waits for it, and if `END` never comes, nothing changes. A `LOAD` line inside a load gets `ERR bad` at once and closes the connection, so neither that load nor anything after it runs. |
 | `SHOW COMPUTER\|GROUP\|COUNTER\|FREEZE name` | Describes one. |
 | `LIST COMPUTERS\|GROUPS\|COUNTERS\|FINDINGS\|FREEZES` | Lists them. |
 
@@ -102,7 +102,7 @@ A ready or pinned unit that PLAN can't place gets a row with the first of these 
 | `frozen` | Is frozen in its pinned week or, if unpinned, in every week of the plan. |
 | `no_room` | Would fit in an empty week. |
 
-src/rejection.stet explains the reasons for a refusal, which changes nothing. There are three more: `denied` (not signed in), `busy` (try later) and `down` (a write that may or may not have been saved). The server closes the connection after those three, an unknown command or an overlong request.
+src/rejection.stet explains the reasons for a refusal, which changes nothing. There are three more: `denied` (not signed in), `busy` (try later) and `down` (a write that may or may not have been saved). The server closes the connection after those three, an unknown command, a `LOAD` inside a load or an overlong request.
 
 These time limits also end a connection. The last may give `busy`, and the others give no reply. A load as a whole has no time limit.
 

@@ -51,7 +51,7 @@ test "a load is applied whole or not at all" {
   with_server(() => {
     expect send("ann", "LOAD\nCOMPUTER a\n\nGROUP tax a b\nEND")
       == "ERR missing line 3: no computer b"
-    for other in ["COMMIT ALL", "HELLO", "LOAD", "PIN a 2030-01-07"] {
+    for other in ["COMMIT ALL", "HELLO", "PIN a 2030-01-07"] {
       expect send("ann", "LOAD\nCOMPUTER a\n{other}\nEND")
         == "ERR bad line 2: a load holds only edits to the inventory"
     }

@@ -49,6 +49,8 @@ pub fn handle_connection(edit connection: listener.Connection, tokens: config.To
           if rejection.reason is :unknown { return send_reply(edit connection, rejection.reply()) }
           rejection.reply()
         }
+        NestedLoad(_) =>
+          return send_reply(edit connection, "ERR bad a load can't hold another LOAD")
         listener.EndReason(reason) => fail reason
         error.Error(failure) => {
           Log.line("can't save a change: {failure}")
@@ -66,7 +68,10 @@ fn respond(edit connection: listener.Connection, edit session: Session, line: [u
   commands.respond(edit session, protocol.parse(line))
 }
 
-// A load that's too large ends the connection, so that the rest of it isn't run line by line.
+type NestedLoad {}
+
+// A load that's too large or holds another ends the connection, so that the rest of it isn't run
+// line by line.
 fn read_load(edit connection: listener.Connection) -> List<List<u8>> {
   // Nobody sees any of a load before its END.
   claim never uses saved_state.Store
@@ -81,6 +86,7 @@ fn read_load(edit connection: listener.Connection) -> List<List<u8>> {
   loop {
     line = next_line(edit connection, limits.max_line_size)
     if protocol.ends_load(line) { return lines }
+    if protocol.begins_load(line) { fail NestedLoad {} }
     size += line.size
     lines.push(line)
     if lines.size > limits.max_load_lines or size > limits.max_load_size {
