@@ -19,6 +19,14 @@ test "a need is untested until there's a finding, and the latest one counts" wit
   })
 }
 
+test "bad news about a need that no computer has is recorded, with a warning" with scenarios {
+  with_server(() => {
+    record(["COMPUTER t app:levy", "FINDING app:levy compatible"])
+    expect send("ann", "FINDING app:levvy incompatible") == "OK unused=app:levvy"
+    expect send("ann", "LIST FINDINGS") == "OK 2\napp:levvy=incompatible\napp:levy=compatible"
+  })
+}
+
 test "a need counts against the quota only while a computer has it" {
   var state = State {}
   for computer in 0..200 {
