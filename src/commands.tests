@@ -30,6 +30,22 @@ test "the server agrees with the model" (seed: u64) with scenarios {
   })
 }
 
+// With just two computers, needs keep coming into use and going out of it, even within a load.
+test "the server and the model warn of the same unused needs" (seed: u64) with scenarios {
+  with_server(() => {
+    var trial = Trial { dice: Dice(seed) }
+    planner = Planner("ann", "ann")
+    for _ in 0..10 {
+      trial.record(planner, trial.dice.change_of_needs())
+      changes = List.filled_by(trial.dice.below(9), _ => trial.dice.change_of_needs())
+      planner.send_without_end(changes)
+      trial.end_load(planner, changes)
+    }
+
+    planner.check(model_replies.about_inventory(trial.office))
+  })
+}
+
 type Trial { dice: Dice, office: Office = Office {} }
 
 type Planner {
@@ -120,14 +136,20 @@ fn fault_if(is_broken: Bool, reason: Text) -> List<Text> {
 
 fn Trial.record(edit self, planner: Planner, change: Edit) {
   var next = copy @office
-  if planner.attempt(change.line(), next.apply(change)) { @office = next }
+  faults = next.apply(change)
+  confirmation = model_replies.confirmation(next, [change])
+  if planner.attempt(change.line(), faults, confirmation) { @office = next }
 }
 
 // The other planners carry on while it's open.
 fn Trial.begin_load(edit self, edit planner: Planner) {
   changes = List.filled_by(@dice.below(4), _ => @dice.change())
-  send_unanswered(planner.connection, "LOAD\n" + changes.map(it => "{it.line()}\n").join(""))
+  planner.send_without_end(changes)
   planner.open_load = changes
+}
+
+fn Planner.send_without_end(self, changes: [Edit]) {
+  send_unanswered(@connection, "LOAD\n" + changes.map(it => "{it.line()}\n").join(""))
 }
 
 // A load is refused at the first line that would be refused by itself.
@@ -139,7 +161,7 @@ fn Trial.end_load(edit self, planner: Planner, changes: [Edit]) {
     }
   }
 
-  if planner.attempt("END", faults) { @office = next }
+  if planner.attempt("END", faults, model_replies.confirmation(next, changes)) { @office = next }
 }
 
 fn Trial.withdraw(edit self, planner: Planner) {
@@ -158,7 +180,7 @@ fn Trial.withdraw(edit self, planner: Planner) {
 
 fn Trial.assume(edit self, edit planner: Planner) {
   fixes = @dice.some_of(model.needs, 1)
-  are_used = fixes.all(fix => @office.uses.values().any(it => it.has(fix)))
+  are_used = fixes.all(fix => @office.is_used(fix))
   if planner.attempt("ASSUME {fixes.join(" ")}", fault_if(not are_used, "missing")) {
     for fix in fixes { planner.assumed.push_unique(fix) }
   }

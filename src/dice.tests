@@ -46,6 +46,15 @@ pub fn Dice.change(edit self) -> Edit {
   }
 }
 
+pub fn Dice.change_of_needs(edit self) -> Edit {
+  computer = @one_of(model.computers[..2])
+  match @below(8) {
+    0 => :remove_computer(computer)
+    1..=3 => :computer(computer, @some_of(model.needs, 0))
+    else => :finding(@one_of(model.needs), @one_of(["compatible", "incompatible", "untested"]))
+  }
+}
+
 fn Dice.freeze(edit self) -> Freeze {
   weeks = model.weeks[@below(model.weeks.size)..].first_items(1 + @below(3))
   Freeze { first: weeks[0], last: weeks[weeks.size - 1], named: @some_of(@computers, 0) }

@@ -115,6 +115,8 @@ pub fn Office.short_counters(self, away: [Text]) -> List<Text> {
 
 pub fn Office.finding(self, need: Text) -> Text { @findings.get(need) else "untested" }
 
+pub fn Office.is_used(self, need: Text) -> Bool { @uses.values().any(it => it.has(need)) }
+
 pub fn Office.week_of(self, computer: Text) -> Text? {
   @bookings.first_where(it => it.0 == computer).map(it => it.1)
 }

@@ -1,10 +1,20 @@
-// The exact reply that the model expects to each query.
-import ./model { Office, Pins }
+// The exact reply that the model expects to each query and edit.
+import ./model { Edit, Office, Pins }
 
 // Each is a request and its reply.
 pub type Exchanges = List<(Text, Text)>
 
 pub fn listing(rows: [Text]) -> Text { "OK {rows.size}" + rows.map(row => "\n{row}").join("") }
+
+// The reply to edits that were accepted, and have left the office like this.
+pub fn confirmation(office: Office, changes: [Edit]) -> Text {
+  unused = model.needs.filter(need => {
+    ["incompatible", "untested"].any(news => changes.has(:finding(need, news)))
+      and not office.is_used(need)
+  })
+
+  if unused.is_empty() { "OK" } else { "OK unused={unused.join(",")}" }
+}
 
 pub fn about_inventory(office: Office) -> Exchanges {
   tested = model.needs.filter(need => office.finding(need) != "untested")
