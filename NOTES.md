@@ -35,6 +35,7 @@
 - A computer is a desk at one counter at most, and can't be removed while it's in a group, at a counter, named by a freeze or in a wave. If it's in a wave, the reason is `booked`.
 - A computer with no needs is ready.
 - A fix can be assumed only for a need that some computer has.
+- A load's reply lists a need as `unused` even if a later line of that load finds it compatible.
 - Blockers that tie are ordered by `total`, and then by name.
 - A freeze that names no computer doesn't stop one from being removed, and doesn't count toward any computer's 20.
 - A COMMIT gets `frozen` only if it has no other reason to be refused.

@@ -64,7 +64,7 @@ The reply is `OK …` or `ERR reason detail`, and a listing is `OK n` followed b
 | The inventory, which is shared and saved | |
 |-|-|
 | `COMPUTER name [need...]` | Adds or replaces a computer. |
-| `FINDING need compatible\|incompatible\|untested` | Records a test's result. A need starts as untested. |
+| `FINDING need compatible\|incompatible\|untested` | Records a test's result. A need starts as untested. An `incompatible` or `untested` finding for a need that no computer has is recorded too, but may be misspelled, so its reply is `OK unused=need`. A load's reply lists all such needs among its lines, sorted and once each, going by the computers as they are after the load. |
 | `GROUP name computer...` | Adds or replaces a group. Groups that overlap move as one. |
 | `COUNTER name required computer...` | Adds or replaces a counter, which needs `required` of these desks working. |
 | `FREEZE name first-week last-week [computer...]` | Adds or replaces a freeze. Those computers can't move in those weeks, both ends included. With none named it covers every computer, even those added later. It's refused as `frozen` if a committed wave whose week isn't over would break it. |

@@ -6,7 +6,7 @@ import server/listener
 import server/rules
 import server/saved_state
 import ./inventory
-import ./names { Name }
+import ./names { Name, Need }
 import ./packing
 import ./promises
 import ./protocol { Portion, Request }
@@ -48,13 +48,10 @@ pub fn respond(edit session: Session, request: Request) -> Text
   }
 
   match request {
-    :record(change) => {
-      database.change(rules.no_caller(), (state, tx) => {
-        inventory.apply(edit state, change, time.date(tx.now))
-      })
-
-      "OK"
-    }
+    :record(change) => database.change(rules.no_caller(), (state, tx) => {
+      inventory.apply(edit state, change, time.date(tx.now))
+      reports.confirm_edits(state, change.bad_news())
+    })
     :query(query) => study(state => reports.answer(state, session, query))
     :assume(fixes) => {
       session.assume(database.state(), fixes)
@@ -96,28 +93,32 @@ pub fn load(lines: [List<u8>]) -> Text {
   claim if succeeds { apply_lines(lines: lines) returned _ }
 
   database.change(rules.no_caller(), (state, tx) => {
-    apply_lines(edit state, lines, time.date(tx.now))
+    bad_news = apply_lines(edit state, lines, time.date(tx.now))
+    reports.confirm_edits(state, bad_news)
   })
-
-  "OK"
 }
 
-fn apply_lines(edit state: State, lines: [List<u8>], today: time.Date) {
+// Returns the needs that any of the lines finds incompatible or untested.
+fn apply_lines(edit state: State, lines: [List<u8>], today: time.Date) -> List<Need> {
   claim identical(state.bookings, old state.bookings)
+  claim if succeeds { promises.edits_safely(old state, state, today) }
   claim if succeeds { inventory.apply never failed }
   claim if succeeds {
     inventory.apply.calls.size == lines.count(line => not line.trim().is_empty())
   }
 
+  var bad_news = List<Need>()
   for index, line in lines {
-    // A load keeps this rule because each of its lines does.
-    invariant if promises.all_exist(old state) { promises.all_exist(state) }
+    // A load keeps the rules because each of its lines does.
+    invariant promises.edits_safely(old state, state, today)
 
     if line.trim().is_empty() { continue }
-    inventory.apply(edit state, protocol.parse_edit(line), today) catch e {
-      fail Rejection(e.reason, "line {index + 1}: {e.detail}")
-    }
+    change = protocol.parse_edit(line) catch e { fail e.at_line(index + 1) }
+    inventory.apply(edit state, change, today) catch e { fail e.at_line(index + 1) }
+    bad_news.append(change.bad_news())
   }
+
+  bad_news
 }
 
 fn commit(edit session: Session, week: Week?, portion: Portion) -> Text {

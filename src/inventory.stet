@@ -19,6 +19,11 @@ pub type Edit =
   | remove_counter(Name)
   | remove_freeze(Name)
 
+// The needs that the edit finds incompatible or untested.
+pub fn Edit.bad_news(self) -> List<Need> {
+  if self is :finding(need, :incompatible | :untested) { [need] } else { [] }
+}
+
 pub fn apply(edit state: State, change: Edit, today: time.Date) {
   claim if succeeds {
     promises.has_recorded(state, change) and promises.keeps_the_rest(old state, state, change)
@@ -34,7 +39,7 @@ pub fn apply(edit state: State, change: Edit, today: time.Date) {
 
   // Not even bad news changes a committed wave.
   claim identical(state.bookings, old state.bookings)
-  claim if succeeds and promises.all_exist(old state) { promises.all_exist(state) }
+  claim if succeeds { promises.edits_safely(old state, state, today) }
 
   match change {
     :computer(name, needs) => put_computer(edit state, name, needs)

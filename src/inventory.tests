@@ -89,7 +89,8 @@ test "a computer can be removed once no group or counter has it" with scenarios 
 
 test "what was recorded can be listed" with scenarios {
   with_server(() => {
-    record(["COMPUTER a", "GROUP tax a", "COUNTER front 1 a", "FINDING app:tax incompatible"])
+    record(["COMPUTER a", "GROUP tax a", "COUNTER front 1 a"])
+    expect send("ann", "FINDING app:tax incompatible") == "OK unused=app:tax"
     expect send("bo", "LIST GROUPS") == "OK 1\ntax"
     expect send("bo", "LIST COUNTERS") == "OK 1\nfront"
     expect send("bo", "LIST FINDINGS") == "OK 1\napp:tax=incompatible"

@@ -193,6 +193,14 @@ pub spec fn keeps_the_rest(before: State, after: State, change: Edit) -> Bool {
   }
 }
 
+// What `State.rules` needs to know of edits, which leave the bookings alone.
+pub spec fn edits_safely(before: State, after: State, today: time.Date) -> Bool {
+  (if all_whole(before) { all_whole(after) })
+    and (if all_exist(before) { all_exist(after) })
+    and (if all_staffed(before, today) { all_staffed(after, today) })
+    and if obeys_freezes(before, today) { obeys_freezes(after, today) }
+}
+
 // ## What a plan does
 
 // None of these computers is pinned to another week, and they include all that must move with them.

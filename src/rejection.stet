@@ -18,6 +18,10 @@ pub data Rejection { reason: Reason, detail: Text }
 
 pub fn Rejection.new(reason: Reason, detail: Str) -> Rejection { Rejection { reason, detail } }
 
+pub fn Rejection.at_line(self, number: Int) -> Rejection {
+  Rejection(@reason, "line {number}: {@detail}")
+}
+
 pub fn Rejection.reply(self) -> Text { "ERR {@reason.name} {@detail}" }
 
 // Fails if `count` is over a quota. `what` is the plural noun that it counts.

@@ -1,6 +1,7 @@
-// Words the replies to queries. A row is a line of KEY=VALUE words, and a value may be a list.
+// Words the replies to queries and edits. A row is a line of KEY=VALUE words, and a value may be a
+// list.
 import ./clusters { Cluster }
-import ./names { Name }
+import ./names { Name, Need }
 import ./packing { Draft, LeftOut, Pins }
 import ./protocol { Query }
 import ./readiness { Ready }
@@ -36,6 +37,12 @@ pub fn answer(state: State, session: Session, query: Query) -> Text {
     :draft => list_draft(session.draft)
     :waves => list_waves(state)
   }
+}
+
+// Bad news about a need that no computer has may be misspelled, and then it would stop nothing.
+pub fn confirm_edits(edited: State, bad_news: [Need]) -> Text {
+  unused = Set.of(bad_news).keys().filter(need => not edited.need_counts.has(need))
+  if unused.is_empty() { "OK" } else { "OK unused={commas(unused)}" }
 }
 
 fn show_computer(state: State, name: Name) -> Text {
