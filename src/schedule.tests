@@ -102,6 +102,26 @@ test "bad news after a commit marks the computers that it puts at risk" {
   })
 }
 
+test "bad news that will leave a counter with no usable desk marks the counter" {
+  with_server(() => {
+    record(["COMPUTER a app:tax", "COMPUTER b app:tax", "FINDING app:tax compatible"])
+    record(["COUNTER front 1 a b"])
+    plan("ann", "2030-01-14 2 1")
+    expect send("ann", "COMMIT ALL") == "OK booked=2"
+    record(["FINDING app:tax incompatible"])
+    waves: List<Text> = [
+      "week=2030-01-14 computers=a at_risk=a",
+      "week=2030-01-21 computers=b at_risk=b",
+    ]
+    expect send("bo", "WAVES") == listing(waves + ["counter=front short_in=2030-01-21"])
+
+    move_clock(day * 21 - 1m)
+    expect send("bo", "WAVES") == listing(waves + ["counter=front short_in=2030-01-21"])
+    move_clock(1m)
+    expect send("bo", "WAVES") == listing(waves + ["counter=front short_in=2030-01-28"])
+  })
+}
+
 test "when two planners commit the same computer at once, it ends up in one wave" {
   with_server(() => {
     record_computers("a")
