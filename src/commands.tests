@@ -46,6 +46,21 @@ test "the server and the model warn of the same unused needs" (seed: u64) with s
   })
 }
 
+// Few random stories commit several desks of a counter and then get bad news, so these all do.
+test "the server and the model warn of the same counters" (seed: u64) with scenarios {
+  with_server(() => {
+    var trial = Trial { dice: Dice(seed) }, planner = Planner("ann", "ann")
+    for change in trial.dice.inventory() + trial.dice.counters() { trial.record(planner, change) }
+    for need in model.needs { trial.record(planner, :finding(need, "compatible")) }
+    for _ in 0..6 { trial.commit(edit planner, is_tested: false) }
+    for _ in 0..12 {
+      trial.record(planner, trial.dice.change_of_needs())
+      trial.compare_reports(planner)
+      trial.let_days_pass()
+    }
+  })
+}
+
 type Trial { dice: Dice, office: Office = Office {} }
 
 type Planner {

@@ -29,6 +29,15 @@ pub fn Dice.inventory(edit self) -> List<Edit> {
     + @some_of(model.needs, 0).map(need => Edit.finding(need, "compatible"))
 }
 
+// Makes every computer a desk, four to a counter, which can spare one or two.
+pub fn Dice.counters(edit self) -> List<Edit> {
+  names = copy @computers
+  List.filled_by(names.size.ceil_div(4), i => {
+    desks = names[4 * i..].first_items(4)
+    Edit.counter(model.counters[i], max(desks.size - 1 - @below(2), 0), desks)
+  })
+}
+
 pub fn Dice.change(edit self) -> Edit {
   match @below(14) {
     0 | 1 => :computer(@computer(), @some_of(model.needs, 0))

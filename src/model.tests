@@ -113,6 +113,16 @@ pub fn Office.short_counters(self, away: [Text]) -> List<Text> {
   })
 }
 
+pub fn Office.is_at_risk(self, computer: Text) -> Bool {
+  @week_of(computer) is not none and not @blockers([computer], []).is_empty()
+}
+
+// The computers that are moving in the week, or that have moved and are at risk.
+pub fn Office.unusable(self, week: Text) -> List<Text> {
+  moved: List<Text> = weeks.filter(it => it < week).flat_map(it => @wave(it))
+  @wave(week) + moved.filter(it => @is_at_risk(it))
+}
+
 pub fn Office.finding(self, need: Text) -> Text { @findings.get(need) else "untested" }
 
 pub fn Office.is_used(self, need: Text) -> Bool { @uses.values().any(it => it.has(need)) }

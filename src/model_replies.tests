@@ -109,9 +109,19 @@ fn blockers(office: Office, assumed: [Text]) -> List<Text> {
 
 fn list_waves(office: Office) -> Text {
   rows = model.weeks.filter(week => not office.wave(week).is_empty()).map(week => {
-    at_risk = office.wave(week).filter(it => not office.blockers([it], []).is_empty())
+    at_risk = office.wave(week).filter(it => office.is_at_risk(it))
     "week={week} computers={office.wave(week).join(",")} at_risk={at_risk.join(",")}"
   })
 
-  listing(rows)
+  listing(rows + model.counters.filter_map(name => warning(office, name)))
+}
+
+fn warning(office: Office, counter: Text) -> Text? {
+  (_, desks) = try office.counters.get(counter)
+  if not desks.any(it => office.is_at_risk(it)) { return none }
+  week = try model.weeks.first_where(it => {
+    not office.is_over(it) and office.short_counters(office.unusable(it)).has(counter)
+  })
+
+  "counter={counter} short_in={week}"
 }
