@@ -16,11 +16,12 @@
 9. In a week that isn't over, no committed wave has a computer that's frozen in that week.
 10. PLAN never puts a pinned unit in another week, or leaves it out without saying why.
 11. After an accepted commit, each computer of the chosen waves is either booked in its drafted week or still drafted for that week, and never both.
+12. If at-risk desks would leave a counter short in a week that isn't over, WAVES says so.
 
 ## Other rules
 - Bad news never withdraws a committed wave. If a finding is reversed or a computer gains an untested need, that's recorded, WAVES marks the computers at risk, and a planner decides.
 - Groups may overlap, and two groups with a computer in common move as one.
-- A desk is out of service for the whole week of its wave, and in no other week.
+- A desk is out of service for the whole week of its wave, and in no other week. Only the warning in WAVES keeps an at-risk desk out for longer, so PLAN, COMMIT and COUNTER may rely on one.
 - "Newly ready" means ready with the session's assumed fixes, and not ready without them. It doesn't depend on what the session fetched before.
 - A session doesn't outlive its connection. Only the inventory, the freezes and committed waves are saved.
 - The server isn't told whether a past wave took place, so its computers stay in it until a planner takes them out. Until then a new computer can't join their groups.
@@ -43,7 +44,7 @@
 - A pin goes by its computer's name, so it counts again if that computer is withdrawn or added back. Ignored pins count toward the 20,000.
 - A pin stays when its week is over, and keeps its unit out of every plan until it's replaced or removed.
 - When memory or the disk is full, a write gets `ERR down` and the session ends, even if the write certainly wasn't saved.
-- A counter can be short if it was recorded while the clock was ahead, and the clock is then put back. WAVES doesn't show it, and every commit gets `ERR understaffed` until a planner changes the counter or withdraws a desk, or that week ends.
+- A counter can be short if it was recorded while the clock was ahead, and the clock is then put back. WAVES shows it only if it has an at-risk desk, and every commit gets `ERR understaffed` until a planner changes the counter or withdraws a desk, or that week ends.
 - A committed wave can be in a frozen week if the FREEZE was recorded while the clock was ahead, and the clock is then put back. Both stay, WAVES doesn't mark the wave, and commits that break no freeze themselves still go through.
 - A load holds up other planners' writes for as long as it takes to apply, which may be 20 seconds, and several loads add up.
 - Privacy covers replies. Sessions share a processor and memory, so the server's speed may show that another planner is doing heavy work.

@@ -87,7 +87,7 @@ The reply is `OK …` or `ERR reason detail`, and a listing is `OK n` followed b
 |-|-|
 | `COMMIT week\|ALL` | Commits one wave of the draft, or all of them or none, checked against the inventory and the freezes as they are now. |
 | `COMMIT week\|ALL TESTED` | The same, but books just the units whose needs are all compatible now, whatever the wave's `basis` says. The other computers are *held*: they stay in the draft, in their week, for a later COMMIT. The reply is `OK booked=n held=m`, or `not_ready` if all would be held. A held computer takes no room, breaks no freeze and counts as a working desk, but the command is still refused if it has been removed or booked, or its week is over. |
-| `WAVES` | Lists them. `at_risk` has the computers with a need that isn't compatible now. |
+| `WAVES` | Lists them. `at_risk` has the computers with a need that isn't compatible now. After the waves, by name, comes `counter=NAME short_in=WEEK` for each counter that has an at-risk desk and would be short in a week that isn't over. WEEK is the first such week. For this warning alone, an at-risk desk is out from its wave's week onward, even if that week is over. The warning refuses and withdraws nothing. |
 | `WITHDRAW WAVE week`, `WITHDRAW COMPUTER name` | Takes back a wave, or a computer and all that must move with it. |
 
 A ready or pinned unit that PLAN can't place gets a row with the first of these that applies. The rows are in packing order, with `not_ready` last, by first computer.

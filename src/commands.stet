@@ -52,7 +52,10 @@ pub fn respond(edit session: Session, request: Request) -> Text
       inventory.apply(edit state, change, time.date(tx.now))
       reports.confirm_edits(state, change.bad_news())
     })
-    :query(query) => study(state => reports.answer(state, session, query))
+    :query(query) => {
+      today = time.date(Clock.now())
+      study(state => reports.answer(state, session, query, today))
+    }
     :assume(fixes) => {
       session.assume(database.state(), fixes)
       "OK"

@@ -1,15 +1,16 @@
 // Words the replies to queries and edits. A row is a line of KEY=VALUE words, and a value may be a
 // list.
+import time
 import ./clusters { Cluster }
 import ./names { Name, Need }
 import ./packing { Draft, LeftOut, Pins }
 import ./protocol { Query }
 import ./readiness { Ready }
-import ./safety
+import ./risks
 import ./session { Session }
 import ./state { Finding, State }
 
-pub fn answer(state: State, session: Session, query: Query) -> Text {
+pub fn answer(state: State, session: Session, query: Query, today: time.Date) -> Text {
   match query {
     :computer(name) => show_computer(state, name)
     :group(name) => "OK computers={commas(state.group(name).members)}"
@@ -35,7 +36,7 @@ pub fn answer(state: State, session: Session, query: Query) -> Text {
     )
     :blockers(count) => list_blockers(state, session, count)
     :draft => list_draft(session.draft)
-    :waves => list_waves(state)
+    :waves => list_waves(state, today)
   }
 }
 
@@ -79,21 +80,16 @@ pub fn list_draft(draft: Draft) -> Text {
   listing(rows + draft.left_out.map(describe_left_out))
 }
 
-fn list_waves(state: State) -> Text {
+fn list_waves(state: State, today: time.Date) -> Text {
+  all_at_risk = risks.find_at_risk(state)
   rows = Set.of(state.bookings.all().values()).keys().sorted().map(week => {
     computers = state.booked_in(week)
-    at_risk = computers.filter(name => is_at_risk(state, name))
+    at_risk = computers.filter(name => all_at_risk.has(name))
     "week={week} computers={commas(computers)} at_risk={commas(at_risk)}"
   })
 
-  listing(rows)
-}
-
-// A booked computer is at risk if its needs or their findings have since changed for the worse.
-fn is_at_risk(state: State, name: Name) -> Bool {
-  proved require state.bookings.row(name) is not none
-
-  safety.first_unmet_need(state, state.known_computer(name)) is not none
+  shortages = risks.find_shortages(state, all_at_risk, today)
+  listing(rows + shortages.map(it => "counter={it.counter} short_in={it.first_week}"))
 }
 
 fn describe_left_out(left_out: LeftOut) -> Text {
