@@ -386,3 +386,27 @@ pub spec fn frees_exactly(before: State, after: State, computers: [Name]) -> Boo
     after.bookings.row(name) == if computers.has(name) { none } else { before.bookings.row(name) }
   }
 }
+
+// ## What WAVES warns of
+
+pub spec fn is_at_risk(state: State, name: Name) -> Bool {
+  state.bookings.row(name) is not none and not is_cleared(state, name)
+}
+
+// The desk is moving in that week, or has moved and is at risk.
+pub spec fn is_out(state: State, desk: Name, week: Week) -> Bool {
+  state.bookings.row(desk) is some(moves)
+    and (moves == week or (moves.day_number() < week.day_number() and is_at_risk(state, desk)))
+}
+
+pub spec fn is_short(state: State, counter: Counter, week: Week) -> Bool {
+  counter.desks.count(desk => not is_out(state, desk, week)) < counter.required
+}
+
+// The counter has an at-risk desk and would be short in that week, whose Sunday is today or later.
+pub spec fn needs_warning(state: State, name: Name, week: Week, today: time.Date) -> Bool {
+  state.counters.row(name) is some(counter)
+    and (any desk in counter.desks { is_at_risk(state, desk) })
+    and week.day_number() + 6 >= today.day_number()
+    and is_short(state, counter, week)
+}
