@@ -72,6 +72,25 @@ test "a computer whose only unfrozen week is full has no room" {
   })
 }
 
+test "a department that's frozen late in a plan gets the early weeks" {
+  with_server(() => {
+    _ = record_department("hr", 300)
+    tax = record_department("tax", 100)
+    record(["FREEZE returns 2035-02-12 2035-03-19 {tax}"])
+    draft = send("ann", "PLAN 2035-01-01 12 50")
+    expect draft.count("left_out=") == 0
+    expect draft.lines()[1..].map(row => row.count("tax")) == [50, 50, 0, 0, 0, 0, 0, 0]
+    expect send("ann", "COMMIT ALL") == "OK booked=400"
+  })
+}
+
+// Records lone computers with no needs, and returns their names as words.
+fn record_department(prefix: Str, count: Size) -> Text {
+  names = List.filled_by(count, i => "{prefix}{i}")
+  record(["LOAD\nCOMPUTER {names.join("\nCOMPUTER ")}\nEND"])
+  names.join(" ")
+}
+
 test "a pinned group is left out for the first reason that applies, until none does" {
   with_server(() => {
     record(["COMPUTER a", "COMPUTER b app:tax", "COMPUTER c", "GROUP tax a b c", "COUNTER x 1 a"])
