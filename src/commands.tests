@@ -61,6 +61,20 @@ test "the server and the model warn of the same counters" (seed: u64) with scena
   })
 }
 
+test "drafts agree with the model under freezes that overlap" (seed: u64) with scenarios {
+  with_server(() => {
+    var trial = Trial { dice: Dice(seed) }, planner = Planner("ann", "ann")
+    for change in trial.dice.inventory() { trial.record(planner, change) }
+    for _ in 0..12 {
+      trial.record(planner, :freeze(trial.dice.one_of(model.freezes), trial.dice.freeze()))
+      trial.record(planner, trial.dice.change())
+      trial.assume(edit planner)
+      if trial.dice.below(3) == 0 { trial.pin(edit planner) }
+      trial.plan(edit planner)
+    }
+  })
+}
+
 type Trial { dice: Dice, office: Office = Office {} }
 
 type Planner {

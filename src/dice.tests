@@ -64,7 +64,7 @@ pub fn Dice.change_of_needs(edit self) -> Edit {
   }
 }
 
-fn Dice.freeze(edit self) -> Freeze {
+pub fn Dice.freeze(edit self) -> Freeze {
   weeks = model.weeks[@below(model.weeks.size)..].first_items(1 + @below(3))
   Freeze { first: weeks[0], last: weeks[weeks.size - 1], named: @some_of(@computers, 0) }
 }

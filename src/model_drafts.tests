@@ -1,4 +1,4 @@
-// Judges a draft. The spec doesn't say how ties are broken, so the model doesn't make one itself.
+// Judges a draft by the rules, without making one itself.
 import ./model { Office, Pins }
 import ./model_replies
 
@@ -75,13 +75,15 @@ fn Draft.pinned_weeks(self, office: Office, computer: Text) -> List<Text> {
   model.weeks.filter(week => cluster.any(it => @pins.get(it) == week))
 }
 
-// Pinned groups go first. In each lot it's the tested, those with counter desks, then the largest.
-fn Draft.rank(self, office: Office, computer: Text) -> (Bool, Bool, Bool, Int) {
+// Pinned groups go first. In each lot it's the tested, those with counter desks, if unpinned those
+// with the fewest unfrozen weeks, and then the largest. Ties go by first computer.
+fn Draft.rank(self, office: Office, computer: Text) -> (Bool, Bool, Bool, Int, Int, Text) {
   cluster = office.linked(computer)
   is_tested = office.blockers(cluster, []).is_empty()
   has_desk = office.counters.values().any(((_, desks)) => desks.any(it => cluster.has(it)))
   is_pinned = cluster.any(it => @pins.has(it))
-  (not is_pinned, not is_tested, not has_desk, -cluster.size)
+  unfrozen = if is_pinned { 0 } else { @calendar.count(it => not office.is_frozen(cluster, it)) }
+  (not is_pinned, not is_tested, not has_desk, unfrozen, -cluster.size, cluster[0])
 }
 
 fn Draft.excuses(self, office: Office, cluster: [Text]) -> List<Text> {

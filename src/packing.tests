@@ -1,5 +1,7 @@
 import server/scenarios
+import ./dice { Dice }
 import ./helpers { record, record_computers, send, with_server }
+import ./model
 
 with scenarios
 
@@ -81,6 +83,23 @@ test "a department that's frozen late in a plan gets the early weeks" {
     expect draft.count("left_out=") == 0
     expect draft.lines()[1..].map(row => row.count("tax")) == [50, 50, 0, 0, 0, 0, 0, 0]
     expect send("ann", "COMMIT ALL") == "OK booked=400"
+  })
+}
+
+// Each computer is dealt a place in a full plan, and may be frozen from any later week to the end.
+test "lone computers that can all move before their freezes are all placed" (seed: u64) {
+  with_server(() => {
+    var dice = Dice(seed)
+    (week_count, max_size) = (model.weeks.size, 1 + dice.below(3))
+    for place in 0..week_count * max_size {
+      name = "pc{dice.below(100)}-{place}"
+      record(["COMPUTER {name}"])
+      first_frozen = model.weeks.get(place / max_size + 1 + dice.below(3)) else continue
+      record(["FREEZE {name} {first_frozen} 2030-12-30 {name}"])
+    }
+
+    expect send("ann", "PLAN {model.weeks[0]} {week_count} {max_size}").count("left_out=") == 0
+    expect send("ann", "COMMIT ALL") == "OK booked={week_count * max_size}"
   })
 }
 
