@@ -25,7 +25,7 @@
 - "Newly ready" means ready with the session's assumed fixes, and not ready without them. It doesn't depend on what the session fetched before.
 - A session doesn't outlive its connection. Only the inventory, the freezes and committed waves are saved.
 - The server isn't told whether a past wave took place, so its computers stay in it until a planner takes them out. Until then a new computer can't join their groups.
-- A plan gives each unpinned unit the first week that has room and isn't frozen for it, so it may not use the fewest weeks. Pinned units go first, even those that rest on an assumed fix. Within each lot, tested units go first, then those with counter desks, then the largest.
+- In the packing order, a unit's unfrozen weeks include those that are already full.
 - A drafted wave may mix tested and assumed groups, and then can't commit whole. COMMIT TESTED books the tested units and holds the others. It goes by the groups as they are now, so a computer that isn't in the draft can hold one that is.
 - COMMIT TESTED gives `past`, `booked` or `missing` ahead of `not_ready`, even for a wave that would be held whole. A week in which it books nothing is never `full`.
 - A draft doesn't change when the assumptions, the pins, the freezes or the inventory do.

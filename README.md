@@ -90,6 +90,8 @@ The reply is `OK …` or `ERR reason detail`, and a listing is `OK n` followed b
 | `WAVES` | Lists them. `at_risk` has the computers with a need that isn't compatible now. After the waves, by name, comes `counter=NAME short_in=WEEK` for each counter that has an at-risk desk and would be short in a week that isn't over. WEEK is the first such week. For this warning alone, an at-risk desk is out from its wave's week onward, even if that week is over. The warning refuses and withdraws nothing. |
 | `WITHDRAW WAVE week`, `WITHDRAW COMPUTER name` | Takes back a wave, or a computer and all that must move with it. |
 
+PLAN places pinned units first, even those that rest on an assumed fix. Among them, the tested go first, then those with counter desks, and then the largest. Unpinned units follow: the tested first, then those with counter desks, then those with the fewest weeks of the plan in which they aren't frozen, and then the largest. Ties go by first computer. An unpinned unit gets the first week that has room and isn't frozen for it, and is never moved to make room for another. So PLAN may not use the fewest weeks, and may still miss a plan that fits. Pins can steer it to one.
+
 A ready or pinned unit that PLAN can't place gets a row with the first of these that applies. The rows are in packing order, with `not_ready` last, by first computer.
 
 | `left_out=` | The unit |

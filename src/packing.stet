@@ -41,7 +41,7 @@ pub type Obstacle =
   | no_room        // It would fit in an empty week.
 
 // Gives each ready cluster its pinned week, or if it has no pin, the first week that has room for
-// it and isn't frozen. That's quick, but may not use the fewest weeks possible.
+// it and isn't frozen. That's quick, but may not use the fewest weeks, or find a plan that fits.
 pub fn pack(
   state: State,
   assumed: Set<Need>,
@@ -56,8 +56,9 @@ pub fn pack(
     }
   }
 
-  (candidates, unready) = gather(state, assumed, pins)
-  var slots = open_weeks(state, calendar).map(week => Slot(state, week, max_size))
+  open = open_weeks(state, calendar)
+  (candidates, unready) = gather(state, assumed, pins, open)
+  var slots = open.map(week => Slot(state, week, max_size))
   var left_out = List<LeftOut>()
   for done, candidate in candidates {
     invariant all_keep_pins(state, pins, slots)
@@ -80,7 +81,12 @@ pub fn pack(
 }
 
 // Returns the ready clusters in packing order, and a row for each other one that has a pin.
-fn gather(state: State, assumed: Set<Need>, pins: Pins) -> (List<Candidate>, List<LeftOut>) {
+fn gather(
+  state: State,
+  assumed: Set<Need>,
+  pins: Pins,
+  open: [Week],
+) -> (List<Candidate>, List<LeftOut>) {
   claim every it in result.0 { it.knows_its_pins(state, pins) }
   claim every name: Name {
     if pins.has(name) and promises.is_waiting(state, name) {
@@ -99,7 +105,7 @@ fn gather(state: State, assumed: Set<Need>, pins: Pins) -> (List<Candidate>, Lis
 
     pinned_weeks = cluster.computers.filter_map(computer => pins.get(computer))
     if readiness.basis_of(state, cluster, assumed) is some(basis) {
-      candidates.push(Candidate(state, cluster, basis, pinned_weeks))
+      candidates.push(Candidate(state, cluster, basis, pinned_weeks, open))
     } else if not pinned_weeks.is_empty() {
       unready.push(LeftOut { cluster, obstacle: :not_ready })
     }
@@ -149,20 +155,46 @@ fn frozen_periods(state: State, cluster: Cluster) -> List<Period> {
   freezes.map(name => state.period_of(name))
 }
 
+// How many of the open weeks, which are in order, the cluster isn't frozen in. Freezes may overlap.
+fn count_unfrozen(state: State, cluster: Cluster, open: [Week]) -> Int {
+  var is_frozen = List.filled(open.size, false)
+  for period in frozen_periods(state, cluster) {
+    start = open.partition_point(week => week < period.first)
+    end = open.partition_point(week => week <= period.last)
+    is_frozen[start..end].fill(true)
+  }
+
+  is_frozen.count(it => not it)
+}
+
 // ## A cluster to place
 
-type Candidate { cluster: Cluster, basis: Basis, demands: List<Demand>, pinned_weeks: List<Week> }
+type Candidate {
+  cluster: Cluster,
+  basis: Basis,
+  demands: List<Demand>,
+  pinned_weeks: List<Week>,
+  // How many weeks of the plan it isn't frozen in. Every pinned cluster counts as having one.
+  choices: Int,
+}
 
 // How many of a counter's desks a cluster has, and how many the counter can do without.
 type Demand { counter: Name, desks: Int, spare: Int }
 
-fn Candidate.new(state: State, cluster: Cluster, basis: Basis, pinned_weeks: [Week]) -> Candidate {
+fn Candidate.new(
+  state: State,
+  cluster: Cluster,
+  basis: Basis,
+  pinned_weeks: [Week],
+  open: [Week],
+) -> Candidate {
   demands = desks_by_counter(state, cluster.computers).map((name, desks) => {
     counter = state.counters.get(name) else panic("an index only has rows that exist")
     Demand { counter: name, desks, spare: counter.desks.size - counter.required }
   })
 
-  Candidate { cluster, basis, demands, pinned_weeks }
+  choices = if pinned_weeks.is_empty() { count_unfrozen(state, cluster, open) } else { 1 }
+  Candidate { cluster, basis, demands, pinned_weeks, choices }
 }
 
 fn Candidate.size(self) -> Size { @cluster.computers.size }
@@ -170,10 +202,10 @@ fn Candidate.size(self) -> Size { @cluster.computers.size }
 fn Candidate.pin(self) -> Week? { @pinned_weeks.first() }
 
 // Pinned clusters come first. Within each lot, tested ones lead, so that an assumption alone never
-// displaces one. Next are those with desks, which a counter may release only a few at a time, and
-// then the largest.
-fn Candidate.rank(self) -> (Bool, Bool, Bool, Int) {
-  (@pin() is none, @basis is :assumed, @demands.is_empty(), -@size())
+// displaces one. Next are those with desks, which a counter may release only a few at a time, then
+// those with the fewest weeks to choose from, and then the largest.
+fn Candidate.rank(self) -> (Bool, Bool, Bool, Int, Int) {
+  (@pin() is none, @basis is :assumed, @demands.is_empty(), @choices, -@size())
 }
 
 // Fails with the first obstacle that's there however empty and unfrozen the weeks are.

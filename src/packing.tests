@@ -65,7 +65,7 @@ test "a group waits out the freezes of all its computers, and frozen weeks count
 
 test "a computer whose only unfrozen week is full has no room" {
   with_server(() => {
-    record(["COMPUTER a", "COMPUTER b", "FREEZE x 2030-01-14 2030-01-14 {each("", "b")}"])
+    record(["COMPUTER a", "COMPUTER b", "FREEZE x 2030-01-14 2030-01-14 {each("", "a b")}"])
     expect send("ann", "PLAN 2030-01-07 2 1") == """
       OK 2
       week=2030-01-07 basis=tested computers=a
