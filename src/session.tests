@@ -58,3 +58,15 @@ test "a pin stays listed while its computer is booked or removed, and can still 
     expect send("ann", "PINS") == "OK 0"
   })
 }
+
+test "a mistyped command keeps the assumptions, the pins and the draft" {
+  with_server(() => {
+    record(["COMPUTER a app:tax", "ASSUME app:tax", "PIN a 2030-01-14"])
+    draft = "OK 1\nweek=2030-01-14 basis=assumed computers=a"
+    expect send("ann", "PLAN 2030-01-07 2 1") == draft
+    expect send("ann", "REDY") == "ERR unknown command"
+    expect send("ann", "ASSUMED") == "OK 1\napp:tax"
+    expect send("ann", "PINS") == "OK 1\ncomputer=a week=2030-01-14"
+    expect send("ann", "DRAFT") == draft
+  })
+}
