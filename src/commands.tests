@@ -75,6 +75,31 @@ test "drafts agree with the model under freezes that overlap" (seed: u64) with s
   })
 }
 
+test "an unknown command stops just its session's lone edits, until a stray END" (seed: u64)
+    with scenarios {
+  with_server(() => {
+    var trial = Trial { dice: Dice(seed) }, planner = Planner("ann", "ann")
+    for change in trial.dice.inventory() { trial.record(planner, change) }
+    for _ in 0..6 {
+      trial.assume(edit planner)
+      trial.pin(edit planner)
+      trial.plan(edit planner)
+      trial.mistype(edit planner)
+      trial.compare_reports(planner)
+      match trial.dice.below(4) {
+        0 => planner.reset()
+        1 => planner.send_stray_end()
+        2 => trial.begin_load(edit planner)
+        else => trial.step(edit planner)
+      }
+
+      if planner.open_load.take() is some(changes) { trial.end_load(planner, changes) }
+      trial.record(planner, trial.dice.change())
+      trial.record(Planner("bo", "bo"), trial.dice.change())
+    }
+  })
+}
+
 type Trial { dice: Dice, office: Office = Office {} }
 
 type Planner {
@@ -84,6 +109,7 @@ type Planner {
   pins: Pins = Map(),
   draft: Draft = Draft {},
   open_load: List<Edit>? = none,
+  has_mistyped: Bool = false,
 }
 
 fn Planner.new(connection: Text, name: Text) -> Planner { Planner { connection, name } }
@@ -114,7 +140,7 @@ fn Trial.step(edit self, edit planner: Planner) {
   if planner.open_load.take() is some(changes) {
     if @dice.below(6) == 0 { planner.reconnect() } else { @end_load(planner, changes) }
   } else {
-    match @dice.below(56) {
+    match @dice.below(60) {
       0..=12 => @record(planner, @dice.change())
       13 | 14 => @begin_load(edit planner)
       15..=18 => @withdraw(planner)
@@ -126,6 +152,8 @@ fn Trial.step(edit self, edit planner: Planner) {
       44..=51 => @pin(edit planner)
       52 | 53 => @unpin(edit planner)
       54 => planner.reset()
+      55 => @mistype(edit planner)
+      56..=58 => planner.send_stray_end()
       else => planner.reconnect()
     }
   }
@@ -164,6 +192,11 @@ fn fault_if(is_broken: Bool, reason: Text) -> List<Text> {
 }
 
 fn Trial.record(edit self, planner: Planner, change: Edit) {
+  if planner.has_mistyped {
+    refusal = "ERR bad an unknown command may have been a LOAD, so send END first"
+    return planner.check([(change.line(), refusal)])
+  }
+
   var next = copy @office
   faults = next.apply(change)
   confirmation = model_replies.confirmation(next, [change])
@@ -245,7 +278,21 @@ fn Trial.unpin(edit self, edit planner: Planner) {
 
 fn Planner.reset(edit self) {
   expect send(@connection, "RESET") == "OK"
-  self = Planner(@connection, @name)
+  self = Planner { connection: @connection, name: @name, has_mistyped: @has_mistyped }
+}
+
+const unknown_commands: List<Text> = [
+  "REDY", "LAOD", "LOAD now", "END now", "COMPUTR a", "LOGIN again", "GET / HTTP/1.1", "LÖAD", "?",
+]
+
+fn Trial.mistype(edit self, edit planner: Planner) {
+  planner.check([(@dice.one_of(unknown_commands), "ERR unknown command")])
+  planner.has_mistyped = true
+}
+
+fn Planner.send_stray_end(edit self) {
+  @check([("END", "ERR bad no load is open")])
+  @has_mistyped = false
 }
 
 // Plans start near the present, so that they compete for weeks, and some start too late.

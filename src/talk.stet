@@ -36,6 +36,9 @@ pub fn handle_connection(edit connection: listener.Connection, tokens: config.To
   // If a load isn't read to its END, what follows may be the rest of it, and so never runs.
   claim before respond(_, _, _) { read_load never failed }
 
+  // No other mistake in a request costs a planner the session.
+  claim if succeeds { sign_in returned none or read_load failed _ or respond failed error.Error(_) }
+
   planner = sign_in(edit connection, tokens) else return
   var session = Session(planner)
   connection.idle_timeout = session_idle_timeout
