@@ -10,13 +10,14 @@
 3. No computer is in two waves, and no commit takes a computer from another wave.
 4. Every counter has its required number of working desks in every week that isn't over.
 5. Nobody else sees my assumptions, my pins or my draft, or gets a different answer because of them, until I commit a wave.
-6. What the server has confirmed is never lost, and what it refused changes nothing, not even my draft.
+6. What the server has confirmed is never lost, and what it refused changes nothing, not even my draft. The one exception is that an unknown command stops my edits outside a load, and an END outside a load lets them through again.
 7. A signed-in planner who sends each line whole, less than two hours after the one before, is never cut off for being slow to send.
 8. A load is applied whole at its END or not at all, and nobody sees any of it before then. No line of a refused load takes effect, even if the load has another inside it.
 9. In a week that isn't over, no committed wave has a computer that's frozen in that week.
 10. PLAN never puts a pinned unit in another week, or leaves it out without saying why.
 11. After an accepted commit, each computer of the chosen waves is either booked in its drafted week or still drafted for that week, and never both.
 12. If at-risk desks would leave a counter short in a week that isn't over, WAVES says so.
+13. An unknown command never costs me my assumptions, my pins or my draft.
 
 ## Other rules
 - Bad news never withdraws a committed wave. If a finding is reversed or a computer gains an untested need, that's recorded, WAVES marks the computers at risk, and a planner decides.

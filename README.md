@@ -104,7 +104,9 @@ A ready or pinned unit that PLAN can't place gets a row with the first of these 
 | `frozen` | Is frozen in its pinned week or, if unpinned, in every week of the plan. |
 | `no_room` | Would fit in an empty week. |
 
-src/rejection.stet explains the reasons for a refusal, which changes nothing. There are three more: `denied` (not signed in), `busy` (try later) and `down` (a write that may or may not have been saved). The server closes the connection after those three, an unknown command, a `LOAD` inside a load or an overlong request.
+src/rejection.stet explains the reasons for a refusal, which changes nothing. There are three more: `denied` (not signed in), `busy` (try later) and `down` (a write that may or may not have been saved). The server closes the connection after those three, a `LOAD` inside a load or an overlong request.
+
+An unknown command gets `ERR unknown` and keeps the session. It may have been a mistyped `LOAD`, so from then on that session's inventory edits outside a load get `ERR bad`, until it sends an `END` outside a load. Such an `END` always gets `ERR bad` itself. Neither `RESET` nor a load's own `END` will do. Other commands and whole loads work as usual meanwhile.
 
 These time limits also end a connection. The last may give `busy`, and the others give no reply. A load as a whole has no time limit.
 

@@ -15,14 +15,15 @@ test "a recorded computer survives a power failure" {
   })
 }
 
-test "a mistake keeps the connection, but a line that isn't a command closes it" {
+test "a mistake keeps the connection, but an unknown command stops the edits behind it" {
   with_server(() => {
     expect send("ann", "COMPUTER") == "ERR bad usage: COMPUTER name [need...]"
     expect send("ann", "COMPUTER pc1 tax") == "ERR bad a need is app:NAME or device:NAME"
 
     reply = write_bytes("ann", "HELLO\nCOMPUTER pc1\n", 1s)
-    expect reply.bytes() == "ERR unknown command\n"
-    expect reply.is_closed()
+    expect reply.bytes()
+      == "ERR unknown command\nERR bad an unknown command may have been a LOAD, so send END first\n"
+    expect not reply.is_closed()
     expect send("bo", "SHOW COMPUTER pc1") == "ERR missing no computer pc1"
   })
 }

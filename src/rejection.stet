@@ -2,7 +2,7 @@
 
 pub type Reason =
   | unknown       // There's no such command.
-  | bad           // The arguments are malformed or out of range.
+  | bad           // The arguments are malformed or out of range, or the line is out of place.
   | missing       // Something that the request names doesn't exist.
   | in_use        // The computer is in a group, at a counter or named by a freeze.
   | understaffed  // A counter would have too few working desks.

@@ -8,7 +8,7 @@ import server/rate
 import server/saved_state
 import ./commands
 import ./limits
-import ./protocol
+import ./protocol { Request }
 import ./rejection { Rejection }
 import ./session { Session }
 
@@ -30,28 +30,26 @@ pub fn handle_connection(edit connection: listener.Connection, tokens: config.To
   // Any other read would count a planner's pause against the time for the line before it.
   claim never uses listener.Connection.read_line except [next_line]
   claim never uses listener.Connection.send except [send_reply]
-  claim before respond(_, _, _) { auth_throttle.verify_token_text returned :valid(_) }
+  claim before respond(_, _, _, _) { auth_throttle.verify_token_text returned :valid(_) }
   claim never uses saved_state.Store except [respond]
 
   // If a load isn't read to its END, what follows may be the rest of it, and so never runs.
-  claim before respond(_, _, _) { read_load never failed }
+  claim before respond(_, _, _, _) { read_load never failed }
 
   // No other mistake in a request costs a planner the session.
-  claim if succeeds { sign_in returned none or read_load failed _ or respond failed error.Error(_) }
+  claim if succeeds {
+    sign_in returned none or read_load failed _ or respond failed error.Error(_)
+  }
 
   planner = sign_in(edit connection, tokens) else return
-  var session = Session(planner)
+  var session = Session(planner), awaits_end = false
   connection.idle_timeout = session_idle_timeout
   loop {
     line = next_line(edit connection, limits.max_line_size)
     if line.trim().is_empty() { continue }
-    reply = respond(edit connection, edit session, line) catch e {
+    reply = respond(edit connection, edit session, edit awaits_end, line) catch e {
       match e {
-        Rejection(rejection) => {
-          // The client may be speaking another protocol, so its later lines mustn't run.
-          if rejection.reason is :unknown { return send_reply(edit connection, rejection.reply()) }
-          rejection.reply()
-        }
+        Rejection(rejection) => rejection.reply()
         NestedLoad(_) =>
           return send_reply(edit connection, "ERR bad a load can't hold another LOAD")
         listener.EndReason(reason) => fail reason
@@ -66,9 +64,41 @@ pub fn handle_connection(edit connection: listener.Connection, tokens: config.To
   }
 }
 
-fn respond(edit connection: listener.Connection, edit session: Session, line: [u8]) -> Text {
+fn respond(
+  edit connection: listener.Connection,
+  edit session: Session,
+  edit awaits_end: Bool,
+  line: [u8],
+) -> Text {
+  claim if fails { identical(session, old session) }
+  claim before commands.respond(_, request) { not (old awaits_end and request is :record(_)) }
+
   if protocol.begins_load(line) { return commands.load(read_load(edit connection)) }
-  commands.respond(edit session, protocol.parse(line))
+  commands.respond(edit session, parse_command(edit awaits_end, line))
+}
+
+// An unknown command may have been a mistyped LOAD, whose edits mustn't run one by one. So it sets
+// `awaits_end`, which is kept outside the Session so that RESET doesn't clear it.
+fn parse_command(edit awaits_end: Bool, line: [u8]) -> Request {
+  claim awaits_end
+    == (protocol.parse failed Rejection { reason: :unknown, .. }
+      or (old awaits_end and not protocol.ends_load(line)))
+
+  if protocol.ends_load(line) {
+    awaits_end = false
+    fail Rejection(:bad, "no load is open")
+  }
+
+  request = protocol.parse(line) catch rejection {
+    if rejection.reason is :unknown { awaits_end = true }
+    fail rejection
+  }
+
+  if awaits_end and request is :record(_) {
+    fail Rejection(:bad, "an unknown command may have been a LOAD, so send END first")
+  }
+
+  request
 }
 
 type NestedLoad {}
