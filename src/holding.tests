@@ -5,18 +5,20 @@ import ./model_replies { listing }
 import ./steering
 
 test "a planner commits the tested part of a wave, and the rest later" with scenarios {
-  with_server(() => {
-    steering.run_cases()
-    close("bo")
-    sign_in("bo", "bo")
+  with_server(run_cases)
+}
 
-    commit_part_of_a_wave()
-    make_mistakes()
-    freeze_a_tested_computer()
-    freeze_a_held_computer()
-    commit_the_rest()
-    restart()
-  })
+pub fn run_cases() {
+  steering.run_cases()
+  close("bo")
+  sign_in("bo", "bo")
+
+  commit_part_of_a_wave()
+  make_mistakes()
+  freeze_a_tested_computer()
+  freeze_a_held_computer()
+  commit_the_rest()
+  restart()
 }
 
 const past_wave: Text = "week=2035-01-15 computers=desk1 at_risk="
