@@ -1,6 +1,7 @@
 // Helpers for the scripts, which start the built program and talk to it as a planner.
 import exec
 import net
+import time
 import server/listener
 
 pub const token: Literal = "a-token-for-this-test"
@@ -50,9 +51,19 @@ pub fn expect_rows(edit client: listener.Connection, request: Str, count: Int) {
 
 pub fn expect_reply(edit client: listener.Connection, request: Str, expected: Str) {
   client.send("{request}\n")
-  reply = client.read_line(1 << 10).utf8_lossy()
+  reply = client.read_line(1 << 20).utf8_lossy()
   if reply != expected {
     Log.line("{request.first_bytes(40)} gave {reply}, and not {expected}")
     panic("wrong reply")
   }
+}
+
+pub fn expect_in_time(exchange: fn() fails listener.EndReason) {
+  started = Clock.monotonic()
+  exchange()
+  if Clock.monotonic() - started > 10s { panic("the reply took over 10 seconds") }
+}
+
+pub fn week(number: Int) -> time.Date {
+  time.Date { year: 2125, month: 1, day: 1 }.plus_days(7 * number) else panic("it's before 9999")
 }

@@ -1,9 +1,11 @@
 // Plans and commits on the built program, with as many computers, freezes and pins as it allows.
 import exec
 import settings
-import time
 import server/listener
-import ./planner { expect_reply, expect_rows, load, name, send_each, start_server, with_session }
+import ./planner {
+  expect_in_time, expect_reply, expect_rows, load, name, send_each, start_server, week,
+  with_session,
+}
 
 const computer_count = 20_000
 const week_count = 520
@@ -80,14 +82,4 @@ fn withdraw_all(edit client: listener.Connection, wave_size: Int) {
   for i in 0..500 {
     expect_reply(edit client, "WITHDRAW WAVE {week(i)}", "OK withdrawn={wave_size}")
   }
-}
-
-fn expect_in_time(exchange: fn() fails listener.EndReason) {
-  started = Clock.monotonic()
-  exchange()
-  if Clock.monotonic() - started > 10s { panic("the reply took over 10 seconds") }
-}
-
-fn week(number: Int) -> time.Date {
-  time.Date { year: 2125, month: 1, day: 1 }.plus_days(7 * number) else panic("it's before 9999")
 }
