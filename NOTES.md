@@ -1,8 +1,7 @@
 # Notes
 
 ## Open questions
-1. Should COMMIT TESTED hold a tested computer that must move with one that isn't tested? The ticket books "each computer whose needs have all been found compatible", but here that would divide a group, which SPEC.md and rule 2 forbid. So the whole unit is held and counted in `held`, and the rest of the wave is booked. The alternative is to refuse the command as `divided`.
-2. Should COMMIT TESTED be refused if a GROUP recorded since the PLAN ties a tested unit to another week, or to a computer outside the chosen waves? The ticket's refusals don't mention it. It gets `ERR divided`, as a plain COMMIT does, since no finding could make that draft right. The alternative is to hold that unit too.
+1. Should an unknown line inside a load stop later edits, as one outside does? It could be a mistyped inner LOAD. With `LOAD`, `LAOD`, `END`, `REMOVE GROUP old` and `END`, the load is refused as `bad` at the first END, and the REMOVE then runs alone. The ticket changes only a real LOAD line there, so this is as it was. The alternative would cost an extra END after any load with a misspelled command.
 
 ## Rules that always hold
 1. No wave is committed on the strength of an assumed fix, or of an application or peripheral that's untested or incompatible.
@@ -24,10 +23,12 @@
 - Groups may overlap, and two groups with a computer in common move as one.
 - A desk is out of service for the whole week of its wave, and in no other week. Only the warning in WAVES keeps an at-risk desk out for longer, so PLAN, COMMIT and COUNTER may rely on one.
 - "Newly ready" means ready with the session's assumed fixes, and not ready without them. It doesn't depend on what the session fetched before.
-- A session doesn't outlive its connection. Only the inventory, the freezes and committed waves are saved.
+- A session doesn't outlive its connection. Only the inventory, the freezes and committed waves are saved. So held computers lose their drafted weeks and pins when it ends.
 - The server isn't told whether a past wave took place, so its computers stay in it until a planner takes them out. Until then a new computer can't join their groups.
 - In the packing order, a unit's unfrozen weeks include those that are already full.
 - A drafted wave may mix tested and assumed groups, and then can't commit whole. COMMIT TESTED books the tested units and holds the others. It goes by the groups as they are now, so a computer that isn't in the draft can hold one that is.
+- A tested computer is held, and counted in `held`, if it must move with one that isn't tested. No reply says what holds a computer.
+- If a GROUP recorded since the PLAN ties a tested unit to another week, or to a computer outside the chosen waves, the whole COMMIT TESTED gets `ERR divided`.
 - COMMIT TESTED gives `past`, `booked` or `missing` ahead of `not_ready`, even for a wave that would be held whole. A week in which it books nothing is never `full`.
 - A draft doesn't change when the assumptions, the pins, the freezes or the inventory do.
 - A week has one wave, which later commits add to. The weekly size belongs to a plan, and counts what's already committed.
@@ -47,5 +48,6 @@
 - When memory or the disk is full, a write gets `ERR down` and the session ends, even if the write certainly wasn't saved.
 - A counter can be short if it was recorded while the clock was ahead, and the clock is then put back. WAVES shows it only if it has an at-risk desk, and every commit gets `ERR understaffed` until a planner changes the counter or withdraws a desk, or that week ends.
 - A committed wave can be in a frozen week if the FREEZE was recorded while the clock was ahead, and the clock is then put back. Both stay, WAVES doesn't mark the wave, and commits that break no freeze themselves still go through.
-- A load holds up other planners' writes for as long as it takes to apply, which may be 20 seconds, and several loads add up.
+- A load holds up other planners' writes for as long as it takes to apply, which may be 20 seconds for groups or 24 for freezes, and several loads add up.
+- If the saved journal is cut short after a crash, as by a failed copy, the server starts without the writes that were cut off, and logs only the bytes that it removed. After a clean stop, it refuses to start.
 - Privacy covers replies. Sessions share a processor and memory, so the server's speed may show that another planner is doing heavy work.

@@ -14,7 +14,7 @@
 Not tried: the time limits on silence, and anything that needs the clock moved, such as the two rules in NOTES.md on a clock that's put back. The owner has settled both of those.
 
 ### For the owner to decide
-None of these is counted as a bug, but each could hurt a planner. The first two are the open questions in NOTES.md.
+None of these is counted as a bug, but each could hurt a planner. **All are now settled.** Items 1, 2, 4 and 5 stand as described, and are among the rules in NOTES.md. Item 3 is fixed.
 
 1. **A computer can be held with no sign of why.** Draft `b`, which has no needs, and then send `COMPUTER u app:x` and `GROUP g b u`. COMMIT ALL TESTED holds `b`. DRAFT shows `basis=tested computers=b`, and another try gets `ERR not_ready every computer would be held`. Neither names `u` or `app:x`. Once `app:x` is found compatible the reply is `ERR divided`, so it still takes a new PLAN. Should a reply say what holds a computer?
 2. **One new group stops a whole COMMIT ALL TESTED.** Draft `a,b` for one week and `c` for the next, all tested, and send `GROUP g b c`. The reply is `ERR divided`, and `a` isn't booked either. Should `b` and `c` be held instead?
@@ -41,7 +41,7 @@ None of these is counted as a bug, but each could hurt a planner. The first two 
 - Two hours of silence with computers held, and a commit after a full disk or a failed sync had cleared.
 
 ### For the owner to decide
-None of these is counted as a bug, but each could hurt a planner. The five above are still open.
+None of these is counted as a bug, but each could hurt a planner. **All are now settled.** Items 6, 7 and 8 are fixed. Item 9 stands as described, and is among the rules in NOTES.md.
 
 6. **A load inside another lets the outer one's last lines run alone.** With `GROUP old a b` recorded, send `LOAD`, `GROUP new a b`, `LOAD`, `COMPUTER c`, `END`, `REMOVE GROUP old` and `END` all at once, as a script that wraps several files might. The first `END` ends the load, so the replies are `ERR bad`, `OK` and `ERR unknown`. Neither group exists afterwards, and `a` and `b` can be committed to different weeks. Should a second `LOAD` close the connection, as an overlong load does?
 7. **Bad news with a misspelled need gets `OK`, and stops nothing.** `t` needs `app:levy`, which is compatible. After `FINDING app:levvy incompatible`, `t` still commits, and isn't `at_risk`. ASSUME refuses the same misspelling. A finding may fairly come before its computers, but should the reply say that no computer has the need?
