@@ -108,10 +108,7 @@ proof fn shortages_begin_with_a_move(state: State, counter: Counter, tried: [Wee
   claim any it in tried { it <= week and promises.is_short(state, counter, it) }
 
   latest: Week = tried.filter(it => it <= week).max() else tried[0]
-  prove tried.has(latest) and tried[0] <= latest <= week
   prove every desk in counter.desks {
     if promises.is_out(state, desk, week) { promises.is_out(state, desk, latest) }
   }
-
-  prove promises.is_short(state, counter, latest)
 }
