@@ -27,7 +27,7 @@
 - The server isn't told whether a past wave took place, so its computers stay in it until a planner takes them out. Until then a new computer can't join their groups.
 - In the packing order, a unit's unfrozen weeks include those that are already full.
 - A drafted wave may mix tested and assumed groups, and then can't commit whole. COMMIT TESTED books the tested units and holds the others. It goes by the groups as they are now, so a computer that isn't in the draft can hold one that is.
-- A tested computer is held, and counted in `held`, if it must move with one that isn't tested. No reply says what holds a computer.
+- A tested computer is held, and counted in `held`, if it must move with one that isn't tested. Neither COMMIT TESTED nor DRAFT says what holds it.
 - If a GROUP recorded since the PLAN ties a tested unit to another week, or to a computer outside the chosen waves, the whole COMMIT TESTED gets `ERR divided`.
 - COMMIT TESTED gives `past`, `booked` or `missing` ahead of `not_ready`, even for a wave that would be held whole. A week in which it books nothing is never `full`.
 - A draft doesn't change when the assumptions, the pins, the freezes or the inventory do.
