@@ -43,9 +43,8 @@ pub fn respond(edit session: Session, request: Request) -> Text
     saved_state.Database.change returned _
   }
 
-  claim if fails {
-    identical(session, old session) and not saved_state.Database.change returned _
-  }
+  claim if fails { identical(session, old session) }
+  claim if fails { saved_state.Database.change never returned _ }
 
   match request {
     :record(change) => database.change(rules.no_caller(), (state, tx) => {

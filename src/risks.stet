@@ -98,7 +98,12 @@ spec fn warn_in_time(state: State, shortages: [Shortage], counter: Name, today: 
 }
 
 // Any desk that's out in a short week was also out in the last week that was tried before it.
-proof fn shortages_begin_with_a_move(state: State, counter: Counter, tried: [Week], week: Week) {
+proof fn shortages_begin_with_a_move(
+  state: State,
+  counter: Counter,
+  tried: List<Week>,
+  week: Week,
+) {
   require promises.is_short(state, counter, week)
   require tried.size > 0 and tried[0] <= week
   require every desk in counter.desks {
