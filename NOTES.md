@@ -1,8 +1,5 @@
 # Notes
 
-## Open questions
-1. Should an unknown line inside a load stop later edits, as one outside does? It could be a mistyped inner LOAD. With `LOAD`, `LAOD`, `END`, `REMOVE GROUP old` and `END`, the load is refused as `bad` at the first END, and the REMOVE then runs alone. The ticket changes only a real LOAD line there, so this is as it was. The alternative would cost an extra END after any load with a misspelled command.
-
 ## Rules that always hold
 1. No wave is committed on the strength of an assumed fix, or of an application or peripheral that's untested or incompatible.
 2. Computers that must move together are never divided: they're all in the same wave, or none is in any.

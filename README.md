@@ -108,6 +108,8 @@ src/rejection.stet explains the reasons for a refusal, which changes nothing. Th
 
 An unknown command gets `ERR unknown` and keeps the session. It may have been a mistyped `LOAD`, so from then on that session's inventory edits outside a load get `ERR bad`, until it sends an `END` outside a load. Such an `END` always gets `ERR bad` itself. Neither `RESET` nor a load's own `END` will do. Other commands and whole loads work as usual meanwhile.
 
+An unknown line inside a load refuses that load at its first `END`, and doesn't stop later edits. That holds even for a mistyped inner `LOAD`, so the lines after that `END` run one by one.
+
 These time limits also end a connection. The last may give `busy`, and the others give no reply. A load as a whole has no time limit.
 
 | Time | Allowed for |
