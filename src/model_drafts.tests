@@ -28,7 +28,7 @@ pub fn Draft.check(self, office: Office, assumed: [Text]) {
   unready =
     office.unbooked().filter(it => not ready.has(it) and not @pinned_weeks(office, it).is_empty())
   last_rows = Set.of(unready.map(it => office.linked(it)))
-    .map(it => "left_out=not_ready {model_replies.cluster(office, it)}")
+    .map(it => "left_out=not_ready {model_replies.unit(office, it)}")
   expect @rows.last_items(last_rows.size) == last_rows
 
   ready_rows = @rows[..@rows.size - last_rows.size]
@@ -50,10 +50,10 @@ pub fn Draft.check(self, office: Office, assumed: [Text]) {
   left_out = ready_rows[used_weeks.size..]
   expect left_out.map(row => @rank(office, computers_in(row)[0])).is_sorted()
   for row in left_out {
-    cluster = office.linked(computers_in(row)[0])
-    expect @excuses(office, cluster)
-      .any(it => row == "left_out={it} {model_replies.cluster(office, cluster)}")
-    @check_no_room(office, cluster[0], @calendar)
+    unit = office.linked(computers_in(row)[0])
+    expect @excuses(office, unit)
+      .any(it => row == "left_out={it} {model_replies.unit(office, unit)}")
+    @check_no_room(office, unit[0], @calendar)
   }
 }
 
@@ -71,30 +71,30 @@ fn Draft.check_no_room(self, office: Office, computer: Text, weeks: [Text]) {
 
 // The different weeks that are named by the pins of all that must move with this computer.
 fn Draft.pinned_weeks(self, office: Office, computer: Text) -> List<Text> {
-  cluster = office.linked(computer)
-  model.weeks.filter(week => cluster.any(it => @pins.get(it) == week))
+  unit = office.linked(computer)
+  model.weeks.filter(week => unit.any(it => @pins.get(it) == week))
 }
 
 // Pinned groups go first. In each lot it's the tested, those with counter desks, if unpinned those
 // with the fewest unfrozen weeks, and then the largest. Ties go by first computer.
 fn Draft.rank(self, office: Office, computer: Text) -> (Bool, Bool, Bool, Int, Int, Text) {
-  cluster = office.linked(computer)
-  is_tested = office.blockers(cluster, []).is_empty()
-  has_desk = office.counters.values().any(((_, desks)) => desks.any(it => cluster.has(it)))
-  is_pinned = cluster.any(it => @pins.has(it))
-  unfrozen = if is_pinned { 0 } else { @calendar.count(it => not office.is_frozen(cluster, it)) }
-  (not is_pinned, not is_tested, not has_desk, unfrozen, -cluster.size, cluster[0])
+  unit = office.linked(computer)
+  is_tested = office.blockers(unit, []).is_empty()
+  has_desk = office.counters.values().any(((_, desks)) => desks.any(it => unit.has(it)))
+  is_pinned = unit.any(it => @pins.has(it))
+  unfrozen = if is_pinned { 0 } else { @calendar.count(it => not office.is_frozen(unit, it)) }
+  (not is_pinned, not is_tested, not has_desk, unfrozen, -unit.size, unit[0])
 }
 
-fn Draft.excuses(self, office: Office, cluster: [Text]) -> List<Text> {
-  short = office.short_counters(cluster)
+fn Draft.excuses(self, office: Office, unit: [Text]) -> List<Text> {
+  short = office.short_counters(unit)
   if not short.is_empty() { return short.map(name => "counter:{name}") }
-  if cluster.size > @max_size { return ["too_large"] }
-  pinned = @pinned_weeks(office, cluster[0])
+  if unit.size > @max_size { return ["too_large"] }
+  pinned = @pinned_weeks(office, unit[0])
   if pinned.size > 1 { return ["pin_conflict"] }
   if pinned.any(it => not @calendar.has(it)) { return ["pin_outside"] }
   wanted = if pinned.is_empty() { @calendar } else { pinned }
-  if wanted.all(week => office.is_frozen(cluster, week)) { ["frozen"] } else { ["no_room"] }
+  if wanted.all(week => office.is_frozen(unit, week)) { ["frozen"] } else { ["no_room"] }
 }
 
 fn field(row: Str, key: Str) -> Text { row.words().filter_map(it => it.strip_prefix("{key}="))[0] }

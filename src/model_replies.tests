@@ -88,13 +88,13 @@ pub fn basis(office: Office, computers: [Text]) -> Text {
   if office.blockers(computers, []).is_empty() { "basis=tested" } else { "basis=assumed" }
 }
 
-pub fn cluster(office: Office, computers: [Text]) -> Text {
+pub fn unit(office: Office, computers: [Text]) -> Text {
   "groups={office.groups_of(computers).join(",")} computers={computers.join(",")}"
 }
 
 fn list_ready(office: Office, computers: [Text]) -> Text {
-  clusters = Set.of(computers.map(it => office.linked(it))).keys()
-  listing(clusters.map(it => "{basis(office, it)} {cluster(office, it)}"))
+  units = Set.of(computers.map(it => office.linked(it))).keys()
+  listing(units.map(it => "{basis(office, it)} {unit(office, it)}"))
 }
 
 fn blockers(office: Office, assumed: [Text]) -> List<Text> {

@@ -1,5 +1,5 @@
-// Packs ready clusters into a draft of weekly waves.
-import ./clusters { Cluster }
+// Packs ready units into a draft of weekly waves.
+import ./units { Unit }
 import ./names { Name, Need }
 import ./promises
 import ./readiness { Basis }
@@ -28,9 +28,9 @@ pub fn Draft.keep_held(edit self, week: Week?, held: Set<Name>) {
   @waves.retain(wave => wave.computers.size > 0)
 }
 
-pub data LeftOut { cluster: Cluster, obstacle: Obstacle }
+pub data LeftOut { unit: Unit, obstacle: Obstacle }
 
-// A cluster that's left out is given the first of these that applies.
+// A unit that's left out is given the first of these that applies.
 pub type Obstacle =
   | not_ready      // It's pinned, and isn't ready even with the assumed fixes.
   | counter(Name)  // It has more of this counter's desks than the counter can ever spare.
@@ -40,8 +40,8 @@ pub type Obstacle =
   | frozen         // It's frozen in its pinned week or, if unpinned, in every week of the plan.
   | no_room        // It would fit in an empty week.
 
-// Gives each ready cluster its pinned week, or if it has no pin, the first week that has room for
-// it and isn't frozen. That's quick, but may not use the fewest weeks, or find a plan that fits.
+// Gives each ready unit its pinned week, or if it has no pin, the first week that has room for it
+// and isn't frozen. That's quick, but may not use the fewest weeks, or find a plan that fits.
 pub fn pack(
   state: State,
   assumed: Set<Need>,
@@ -69,7 +69,7 @@ pub fn pack(
     }
 
     at = find_slot(state, slots, candidate, calendar, max_size) catch obstacle {
-      left_out.push(LeftOut { cluster: candidate.cluster, obstacle })
+      left_out.push(LeftOut { unit: candidate.unit, obstacle })
       continue
     }
 
@@ -80,7 +80,7 @@ pub fn pack(
   Draft { waves, left_out: left_out + unready }
 }
 
-// Returns the ready clusters in packing order, and a row for each other one that has a pin.
+// Returns the ready units in packing order, and a row for each other one that has a pin.
 fn gather(
   state: State,
   assumed: Set<Need>,
@@ -95,19 +95,19 @@ fn gather(
   }
 
   var candidates = List<Candidate>(), unready = List<LeftOut>()
-  waiting = clusters.waiting(state)
-  for done, cluster in waiting {
+  waiting = units.waiting(state)
+  for done, unit in waiting {
     invariant every name: Name {
-      if pins.has(name) and promises.is_clustered(waiting[..done], name) {
+      if pins.has(name) and promises.is_in_a_unit(waiting[..done], name) {
         is_candidate(candidates, name) or promises.is_left_out(unready, name)
       }
     }
 
-    pinned_weeks = cluster.computers.filter_map(computer => pins.get(computer))
-    if readiness.basis_of(state, cluster, assumed) is some(basis) {
-      candidates.push(Candidate(state, cluster, basis, pinned_weeks, open))
+    pinned_weeks = unit.computers.filter_map(computer => pins.get(computer))
+    if readiness.basis_of(state, unit, assumed) is some(basis) {
+      candidates.push(Candidate(state, unit, basis, pinned_weeks, open))
     } else if not pinned_weeks.is_empty() {
-      unready.push(LeftOut { cluster, obstacle: :not_ready })
+      unready.push(LeftOut { unit, obstacle: :not_ready })
     }
   }
 
@@ -135,7 +135,7 @@ fn find_slot(
   }
 
   candidate.check_suits_plan(calendar, max_size)
-  frozen = frozen_periods(state, candidate.cluster)
+  frozen = frozen_periods(state, candidate.unit)
   var obstacle = Obstacle.frozen
   for at, slot in slots {
     week = slot.wave.week
@@ -148,17 +148,17 @@ fn find_slot(
   fail obstacle
 }
 
-// The periods of the freezes that name any of the cluster's computers.
-fn frozen_periods(state: State, cluster: Cluster) -> List<Period> {
+// The periods of the freezes that name any of the unit's computers.
+fn frozen_periods(state: State, unit: Unit) -> List<Period> {
   var freezes = Set<Name>()
-  for computer in cluster.computers { freezes.extend(state.freezes_naming(computer)) }
+  for computer in unit.computers { freezes.extend(state.freezes_naming(computer)) }
   freezes.map(name => state.period_of(name))
 }
 
-// How many of the open weeks, which are in order, the cluster isn't frozen in. Freezes may overlap.
-fn count_unfrozen(state: State, cluster: Cluster, open: [Week]) -> Int {
+// How many of the open weeks, which are in order, the unit isn't frozen in. Freezes may overlap.
+fn count_unfrozen(state: State, unit: Unit, open: [Week]) -> Int {
   var is_frozen = List.filled(open.size, false)
-  for period in frozen_periods(state, cluster) {
+  for period in frozen_periods(state, unit) {
     start = open.partition_point(week => week < period.first)
     end = open.partition_point(week => week <= period.last)
     is_frozen[start..end].fill(true)
@@ -167,41 +167,41 @@ fn count_unfrozen(state: State, cluster: Cluster, open: [Week]) -> Int {
   is_frozen.count(it => not it)
 }
 
-// ## A cluster to place
+// ## A unit to place
 
 type Candidate {
-  cluster: Cluster,
+  unit: Unit,
   basis: Basis,
   demands: List<Demand>,
   pinned_weeks: List<Week>,
-  // How many weeks of the plan it isn't frozen in. Every pinned cluster counts as having one.
+  // How many weeks of the plan it isn't frozen in. Every pinned unit counts as having one.
   choices: Int,
 }
 
-// How many of a counter's desks a cluster has, and how many the counter can do without.
+// How many of a counter's desks a unit has, and how many the counter can do without.
 type Demand { counter: Name, desks: Int, spare: Int }
 
 fn Candidate.new(
   state: State,
-  cluster: Cluster,
+  unit: Unit,
   basis: Basis,
   pinned_weeks: [Week],
   open: [Week],
 ) -> Candidate {
-  demands = desks_by_counter(state, cluster.computers).map((name, desks) => {
+  demands = desks_by_counter(state, unit.computers).map((name, desks) => {
     counter = state.counters.get(name) else panic("an index only has rows that exist")
     Demand { counter: name, desks, spare: counter.desks.size - counter.required }
   })
 
-  choices = if pinned_weeks.is_empty() { count_unfrozen(state, cluster, open) } else { 1 }
-  Candidate { cluster, basis, demands, pinned_weeks, choices }
+  choices = if pinned_weeks.is_empty() { count_unfrozen(state, unit, open) } else { 1 }
+  Candidate { unit, basis, demands, pinned_weeks, choices }
 }
 
-fn Candidate.size(self) -> Size { @cluster.computers.size }
+fn Candidate.size(self) -> Size { @unit.computers.size }
 
 fn Candidate.pin(self) -> Week? { @pinned_weeks.first() }
 
-// Pinned clusters come first. Within each lot, tested ones lead, so that an assumption alone never
+// Pinned units come first. Within each lot, tested ones lead, so that an assumption alone never
 // displaces one. Next are those with desks, which a counter may release only a few at a time, then
 // those with the fewest weeks to choose from, and then the largest.
 fn Candidate.rank(self) -> (Bool, Bool, Bool, Int, Int) {
@@ -252,10 +252,10 @@ fn Slot.add(edit self, candidate: Candidate) {
   claim @wave.week == old @wave.week
   claim every name: Name {
     @wave.computers.has(name)
-      == ((old @wave.computers).has(name) or candidate.cluster.computers.has(name))
+      == ((old @wave.computers).has(name) or candidate.unit.computers.has(name))
   }
 
-  @wave.computers.extend(candidate.cluster.computers)
+  @wave.computers.extend(candidate.unit.computers)
   @moving += candidate.size()
   if candidate.basis is :assumed { @wave.basis = :assumed }
   for demand in candidate.demands { @desks_out.get_or_insert(demand.counter, 0) += demand.desks }
@@ -264,7 +264,7 @@ fn Slot.add(edit self, candidate: Candidate) {
 // ## Terms for the proof about pins
 
 spec fn Candidate.knows_its_pins(self, state: State, pins: Pins) -> Bool {
-  promises.divides_no_group(state, @cluster.computers) and every name in @cluster.computers {
+  promises.divides_no_group(state, @unit.computers) and every name in @unit.computers {
     if pins.get(name) is some(week) { @pinned_weeks.has(week) }
   }
 }
@@ -276,7 +276,7 @@ spec fn all_keep_pins(state: State, pins: Pins, slots: [Slot]) -> Bool {
 }
 
 spec fn is_candidate(candidates: [Candidate], name: Name) -> Bool {
-  any candidate in candidates { candidate.cluster.computers.has(name) }
+  any candidate in candidates { candidate.unit.computers.has(name) }
 }
 
 spec fn is_placed(slots: [Slot], name: Name) -> Bool {

@@ -1,7 +1,7 @@
 // The spec's rules, worded for proofs. These never run, and share no code with the checks in
 // safety.stet. `State.rules` has every saved change prove that it keeps them.
 import time
-import ./clusters { Cluster }
+import ./units { Unit }
 import ./inventory { Edit }
 import ./names { Name }
 import ./packing { LeftOut, Pins, Wave }
@@ -214,12 +214,12 @@ pub spec fn is_waiting(state: State, name: Name) -> Bool {
   state.computers.row(name) is not none and state.bookings.row(name) is none
 }
 
-pub spec fn is_clustered(clusters: [Cluster], name: Name) -> Bool {
-  any cluster in clusters { cluster.computers.has(name) }
+pub spec fn is_in_a_unit(units: [Unit], name: Name) -> Bool {
+  any unit in units { unit.computers.has(name) }
 }
 
 pub spec fn is_left_out(rows: [LeftOut], name: Name) -> Bool {
-  any row in rows { row.cluster.computers.has(name) }
+  any row in rows { row.unit.computers.has(name) }
 }
 
 // ## What a commit does
@@ -369,7 +369,7 @@ pub spec fn must_move_with(state: State, computer: Name, other: Name) -> Bool {
 }
 
 // These are `computer`, all that must move with it, and no others.
-pub spec fn is_cluster_of(state: State, computer: Name, computers: [Name]) -> Bool {
+pub spec fn is_unit_of(state: State, computer: Name, computers: [Name]) -> Bool {
   computers.has(computer)
     and divides_no_group(state, computers)
     and every other in computers { must_move_with(state, computer, other) }

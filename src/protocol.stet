@@ -100,7 +100,7 @@ pub fn parse(line: [u8]) -> Request {
     ["commit", choice, "tested"] => :commit(parse_week_or_all(choice), :tested)
     ["waves"] => :query(:waves)
     ["withdraw", "wave", week] => :withdraw(:wave(parse_week(week)))
-    ["withdraw", "computer", name] => :withdraw(:cluster(parse_name(name)))
+    ["withdraw", "computer", name] => :withdraw(:unit(parse_name(name)))
     [command, ..] if usage(command) is some(form) => fail Rejection(:bad, "usage: {form}")
     else => fail Rejection(:unknown, "command")
   }

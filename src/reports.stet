@@ -1,7 +1,7 @@
 // Words the replies to queries and edits. A row is a line of KEY=VALUE words, and a value may be a
 // list.
 import time
-import ./clusters { Cluster }
+import ./units { Unit }
 import ./names { Name, Need }
 import ./packing { Draft, LeftOut, Pins }
 import ./protocol { Query }
@@ -30,10 +30,9 @@ pub fn answer(state: State, session: Session, query: Query, today: time.Date) ->
     :list(:freezes) => listing(state.freezes.all().keys())
     :assumed => listing(session.assumed.keys().sorted())
     :pins => list_pins(session.pins)
-    :ready => list_ready(readiness.ready_clusters(state, session.assumed))
-    :newly_ready => list_ready(
-      readiness.ready_clusters(state, session.assumed).filter(it => it.basis is :assumed)
-    )
+    :ready => list_ready(readiness.ready_units(state, session.assumed))
+    :newly_ready =>
+      list_ready(readiness.ready_units(state, session.assumed).filter(it => it.basis is :assumed))
     :blockers(count) => list_blockers(state, session, count)
     :draft => list_draft(session.draft)
     :waves => list_waves(state, today)
@@ -62,7 +61,7 @@ fn list_pins(pins: Pins) -> Text {
 }
 
 fn list_ready(ready: [Ready]) -> Text {
-  listing(ready.map(it => "basis={it.basis.name} {describe_cluster(it.cluster)}"))
+  listing(ready.map(it => "basis={it.basis.name} {describe_unit(it.unit)}"))
 }
 
 fn list_blockers(state: State, session: Session, count: Size?) -> Text {
@@ -103,11 +102,11 @@ fn describe_left_out(left_out: LeftOut) -> Text {
     :no_room => "no_room"
   }
 
-  "left_out={reason} {describe_cluster(left_out.cluster)}"
+  "left_out={reason} {describe_unit(left_out.unit)}"
 }
 
-fn describe_cluster(cluster: Cluster) -> Text {
-  "groups={commas(cluster.groups)} computers={commas(cluster.computers)}"
+fn describe_unit(unit: Unit) -> Text {
+  "groups={commas(unit.groups)} computers={commas(unit.computers)}"
 }
 
 // A listing is "OK n" and then n rows.

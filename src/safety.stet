@@ -1,7 +1,7 @@
 // The checks that keep committed waves safe. They read only the saved State, so no session's
 // assumptions can reach them.
 import time
-import ./clusters
+import ./units
 import ./names { Name, Need }
 import ./packing { Wave }
 import ./promises
@@ -36,13 +36,13 @@ pub fn find_held(state: State, computers: [Name]) -> Set<Name> {
     }
 
     if seen.has(computer) { continue }
-    cluster = clusters.cluster_of(state, computer).computers
-    prove every it in cluster { promises.is_cluster_of(state, it, cluster) } by {
-      clusters.is_shared_by_its_members(state, computer, cluster, it)
+    unit = units.unit_of(state, computer).computers
+    prove every it in unit { promises.is_unit_of(state, it, unit) } by {
+      units.is_shared_by_its_members(state, computer, unit, it)
     }
 
-    seen.extend(cluster)
-    if cluster.all(name => is_cleared(state, name)) { tested.extend(cluster) }
+    seen.extend(unit)
+    if unit.all(name => is_cleared(state, name)) { tested.extend(unit) }
   }
 
   Set.of(computers).difference(tested)

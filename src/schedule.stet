@@ -1,7 +1,7 @@
 // Changes to the committed waves. Each runs on a draft of the State, which is discarded if it
 // fails.
 import time
-import ./clusters
+import ./units
 import ./names { Name }
 import ./packing { Wave }
 import ./promises
@@ -99,7 +99,7 @@ spec fn has_added(before: State, after: State, computers: [Name], week: Week) ->
   }
 }
 
-// Commits the waves' tested clusters, and returns their other computers, which are held.
+// Commits the waves' tested units, and returns their other computers, which are held.
 pub fn commit_tested(edit state: State, waves: [Wave], today: time.Date) -> Set<Name> {
   claim promises.keeps_bookings(old state, state)
   claim promises.keeps_inventory(old state, state)
@@ -209,7 +209,7 @@ proof fn booking_the_rests_books_all_but_the_held(
 }
 
 // A whole wave, or one computer along with all that have to move with it.
-pub type Withdrawal = wave(Week) | cluster(computer: Name)
+pub type Withdrawal = wave(Week) | unit(computer: Name)
 
 // Takes computers out of their wave, so that they can be planned again, and returns them.
 pub fn withdraw(edit state: State, withdrawal: Withdrawal) -> List<Name> {
@@ -223,9 +223,9 @@ pub fn withdraw(edit state: State, withdrawal: Withdrawal) -> List<Name> {
     }
   }
 
-  claim if withdrawal is :cluster(computer) {
+  claim if withdrawal is :unit(computer) {
     if succeeds {
-      promises.is_cluster_of(old state, computer, result)
+      promises.is_unit_of(old state, computer, result)
     } else {
       (old state).bookings.row(computer) is none
     }
@@ -238,7 +238,7 @@ pub fn withdraw(edit state: State, withdrawal: Withdrawal) -> List<Name> {
 
   computers = match withdrawal {
     :wave(week) => state.booked_in(week)
-    :cluster(computer) => clusters.cluster_of(state, computer).computers
+    :unit(computer) => units.unit_of(state, computer).computers
   }
 
   if not computers.any(computer => state.bookings.has(computer)) {
@@ -251,6 +251,6 @@ pub fn withdraw(edit state: State, withdrawal: Withdrawal) -> List<Name> {
     state.bookings.remove(computer)
   }
 
-  safety.check_all_whole(state) catch _ { panic("waves and clusters hold whole groups") }
+  safety.check_all_whole(state) catch _ { panic("waves and units hold whole groups") }
   computers
 }

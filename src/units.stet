@@ -3,38 +3,38 @@ import ./names { Name }
 import ./promises
 import ./state { State }
 
-// The unit that migrates: a group, along with every group that it overlaps, directly or through
-// others. A computer that's in no group is a cluster by itself.
-pub data Cluster { computers: List<Name>, groups: List<Name> }
+// What migrates as one: a group, along with every group that it overlaps, directly or through
+// others. A computer that's in no group is a unit by itself.
+pub data Unit { computers: List<Name>, groups: List<Name> }
 
-// Returns the clusters that are in no wave yet, in the order of their first computers' names.
-pub fn waiting(state: State) -> List<Cluster> {
+// Returns the units that are in no wave yet, in the order of their first computers' names.
+pub fn waiting(state: State) -> List<Unit> {
   claim if promises.all_exist(state) {
-    every cluster in result { promises.exist(state, cluster.computers) }
+    every unit in result { promises.exist(state, unit.computers) }
   }
 
-  claim every cluster in result { promises.divides_no_group(state, cluster.computers) }
+  claim every unit in result { promises.divides_no_group(state, unit.computers) }
   claim every name: Name {
-    if promises.is_waiting(state, name) { promises.is_clustered(result, name) }
+    if promises.is_waiting(state, name) { promises.is_in_a_unit(result, name) }
   }
 
-  var clusters = List<Cluster>(), seen = Set<Name>()
+  var units = List<Unit>(), seen = Set<Name>()
   computers = state.computers.all().keys()
   for done, computer in computers {
-    invariant every it in seen { promises.is_clustered(clusters, it) }
+    invariant every it in seen { promises.is_in_a_unit(units, it) }
     invariant every it in computers[..done] { seen.has(it) or state.bookings.row(it) is not none }
 
     if seen.has(computer) or state.bookings.has(computer) { continue }
-    cluster = cluster_of(state, computer)
-    seen.extend(cluster.computers)
-    clusters.push(cluster)
+    unit = unit_of(state, computer)
+    seen.extend(unit.computers)
+    units.push(unit)
   }
 
-  clusters
+  units
 }
 
-pub fn cluster_of(state: State, computer: Name) -> Cluster {
-  claim promises.is_cluster_of(state, computer, result.computers)
+pub fn unit_of(state: State, computer: Name) -> Unit {
+  claim promises.is_unit_of(state, computer, result.computers)
   claim if promises.all_exist(state) and state.computers.row(computer) is not none {
     promises.exist(state, result.computers)
   }
@@ -66,7 +66,7 @@ pub fn cluster_of(state: State, computer: Name) -> Cluster {
   in_order = computers.keys().sorted()
   prove every it: Name { in_order.has(it) == computers.has(it) }
   prove promises.divides_no_group(state, in_order)
-  Cluster { computers: in_order, groups: groups.keys().sorted() }
+  Unit { computers: in_order, groups: groups.keys().sorted() }
 }
 
 fn add_new(edit found: Set<Name>, edit to_visit: List<Name>, members: [Name]) {
@@ -84,33 +84,33 @@ fn add_new(edit found: Set<Name>, edit to_visit: List<Name>, members: [Name]) {
 pub proof fn is_shared_by_its_members(
   state: State,
   computer: Name,
-  cluster: List<Name>,
+  unit: List<Name>,
   member: Name,
 ) {
-  require promises.is_cluster_of(state, computer, cluster) and cluster.has(member)
-  claim promises.is_cluster_of(state, member, cluster)
+  require promises.is_unit_of(state, computer, unit) and unit.has(member)
+  claim promises.is_unit_of(state, member, unit)
 
   prove every moved: List<Name> {
     if moved.has(member) and promises.divides_no_group(state, moved) { moved.has(computer) }
   } by {
-    moves_with_member(state, computer, cluster, member, moved)
+    moves_with_member(state, computer, unit, member, moved)
   }
 }
 
-// If `member` could move without `computer`, the rest of the cluster could move without `member`.
+// If `member` could move without `computer`, the rest of the unit could move without `member`.
 proof fn moves_with_member(
   state: State,
   computer: Name,
-  cluster: List<Name>,
+  unit: List<Name>,
   member: Name,
   moved: List<Name>,
 ) {
-  require promises.is_cluster_of(state, computer, cluster) and cluster.has(member)
+  require promises.is_unit_of(state, computer, unit) and unit.has(member)
   require moved.has(member) and promises.divides_no_group(state, moved)
   claim moved.has(computer)
 
-  rest: List<Name> = cluster.filter(it => not moved.has(it))
-  prove every it: Name { rest.has(it) == (cluster.has(it) and not moved.has(it)) }
+  rest: List<Name> = unit.filter(it => not moved.has(it))
+  prove every it: Name { rest.has(it) == (unit.has(it) and not moved.has(it)) }
 }
 
 // ## The search's invariants
