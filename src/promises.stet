@@ -8,6 +8,11 @@ import ./packing { LeftOut, Pins, Wave }
 import ./state { Counter, Freeze, Group, State }
 import ./weeks { Week }
 
+// The week's Sunday is before today.
+pub spec fn is_over(week: Week, today: time.Date) -> Bool {
+  week.day_number() + 6 < today.day_number()
+}
+
 pub spec fn is_cleared(state: State, name: Name) -> Bool {
   state.computers.row(name) is some(computer)
     and every need in computer.needs { state.findings.row(need) is some(:compatible) }
@@ -23,11 +28,11 @@ pub spec fn books_only_cleared(before: State, after: State) -> Bool {
   }
 }
 
-// A computer enters only a week whose Sunday is today or later, so `is_staffed` has a say in it.
+// A computer enters only a week that isn't over, so `is_staffed` has a say in it.
 pub spec fn books_no_past_week(before: State, after: State, today: time.Date) -> Bool {
   every name: Name {
     if after.bookings.row(name) is some(week) and before.bookings.row(name) is none {
-      week.day_number() + 6 >= today.day_number()
+      not is_over(week, today)
     }
   }
 }
@@ -60,10 +65,10 @@ pub spec fn all_whole(state: State) -> Bool {
   }
 }
 
-// The counter has enough working desks in every week whose Sunday is today or later.
+// The counter has enough working desks in every week that isn't over.
 pub spec fn is_staffed(state: State, counter: Counter, today: time.Date) -> Bool {
   every week: Week {
-    if week.day_number() + 6 >= today.day_number() {
+    if not is_over(week, today) {
       counter.desks.count(desk => state.bookings.row(desk) != some(week)) >= counter.required
     }
   }
@@ -80,10 +85,10 @@ pub spec fn forbids(freeze: Freeze, computer: Name, week: Week) -> Bool {
     and (freeze.computers.size == 0 or freeze.computers.has(computer))
 }
 
-// No computer breaks the freeze in a wave whose Sunday is today or later.
+// No computer breaks the freeze in a wave whose week isn't over.
 pub spec fn obeys(state: State, freeze: Freeze, today: time.Date) -> Bool {
   every computer: Name {
-    if state.bookings.row(computer) is some(week) and week.day_number() + 6 >= today.day_number() {
+    if state.bookings.row(computer) is some(week) and not is_over(week, today) {
       not forbids(freeze, computer, week)
     }
   }
@@ -273,7 +278,7 @@ pub spec fn has_room(state: State, wave: Wave, more: Int) -> Bool {
 
 // The week isn't over and has room, and each computer is cleared, in no wave, and listed once.
 pub spec fn can_book(state: State, wave: Wave, today: time.Date) -> Bool {
-  wave.week.day_number() + 6 >= today.day_number()
+  not is_over(wave.week, today)
     and has_room(state, wave, wave.computers.size)
     and every at, name in wave.computers {
       is_cleared(state, name)
@@ -344,8 +349,7 @@ pub spec fn keeps_held(before: [Wave], after: [Wave], chosen: Week?, held: Set<N
 
 // The week isn't over, and each computer is in the inventory and in no wave.
 pub spec fn is_current(state: State, wave: Wave, today: time.Date) -> Bool {
-  wave.week.day_number() + 6 >= today.day_number()
-    and every name in wave.computers { is_waiting(state, name) }
+  not is_over(wave.week, today) and every name in wave.computers { is_waiting(state, name) }
 }
 
 // ## What a withdrawal does
@@ -403,10 +407,10 @@ pub spec fn is_short(state: State, counter: Counter, week: Week) -> Bool {
   counter.desks.count(desk => not is_out(state, desk, week)) < counter.required
 }
 
-// The counter has an at-risk desk and would be short in that week, whose Sunday is today or later.
+// The counter has an at-risk desk and would be short in that week, which isn't over.
 pub spec fn needs_warning(state: State, name: Name, week: Week, today: time.Date) -> Bool {
   state.counters.row(name) is some(counter)
     and (any desk in counter.desks { is_at_risk(state, desk) })
-    and week.day_number() + 6 >= today.day_number()
+    and not is_over(week, today)
     and is_short(state, counter, week)
 }
