@@ -1,7 +1,7 @@
 // How things are named. Names are lower case, so that nothing has two spellings.
 import ./limits
 
-// The name of a computer, a group or a counter.
+// The name of a computer, a group, a counter or a freeze.
 pub type Name = Text where is_name(it)
 
 // Some computers, in order and with none twice.

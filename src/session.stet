@@ -36,7 +36,7 @@ pub fn Session.retract(edit self, fixes: [Need]) {
 }
 
 pub fn Session.pin(edit self, state: State, computer: Name, week: Week, today: time.Date) {
-  _ = state.computer(computer)
+  state.check_exists(computer)
   state.check_unbooked(computer)
   weeks.check_not_over(week, today)
   if not @pins.has(computer) { check_limit(@pins.size + 1, limits.max_pins, "pins") }

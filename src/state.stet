@@ -101,7 +101,7 @@ pub State is saved_state.Stored {
 }
 
 pub fn State.computer(self, name: Name) -> Computer {
-  @computers.get(name) else fail Rejection(:missing, "no computer {name}")
+  @computers.get(name) else fail no_such("computer", name)
 }
 
 // For a name that came from the State itself, and not from a request.
@@ -113,16 +113,14 @@ pub fn State.known_computer(self, name: Name) -> Computer {
 
 pub fn State.finding(self, need: Need) -> Finding { @findings.get(need) else :untested }
 
-pub fn State.group(self, name: Name) -> Group {
-  @groups.get(name) else fail Rejection(:missing, "no group {name}")
-}
+pub fn State.group(self, name: Name) -> Group { @groups.get(name) else fail no_such("group", name) }
 
 pub fn State.counter(self, name: Name) -> Counter {
-  @counters.get(name) else fail Rejection(:missing, "no counter {name}")
+  @counters.get(name) else fail no_such("counter", name)
 }
 
 pub fn State.freeze(self, name: Name) -> Freeze {
-  @freezes.get(name) else fail Rejection(:missing, "no freeze {name}")
+  @freezes.get(name) else fail no_such("freeze", name)
 }
 
 pub fn State.groups_of(self, computer: Name) -> List<Name> {
@@ -176,7 +174,7 @@ pub fn State.booked_between(self, start: Int, end: Int) -> List<Name> {
 }
 
 pub fn State.check_exists(self, computer: Name) {
-  if not @computers.has(computer) { fail Rejection(:missing, "no computer {computer}") }
+  if not @computers.has(computer) { fail no_such("computer", computer) }
 }
 
 pub fn State.check_unbooked(self, computer: Name) {
@@ -184,3 +182,5 @@ pub fn State.check_unbooked(self, computer: Name) {
     fail Rejection(:booked, "{computer} is in the wave of {week}")
   }
 }
+
+fn no_such(kind: Str, name: Name) -> Rejection { Rejection(:missing, "no {kind} {name}") }
