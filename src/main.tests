@@ -120,7 +120,9 @@ test "however its loads nest, a script is confirmed whole or changes nothing" (
 test "none of a load that's too large is run" {
   with_server(() => {
     lines = "COMPUTER a\n" + "\n".repeat(10_000) + "COMPUTER b\n"
-    expect send("ann", "LOAD\n{lines}END") == "ERR limit the request is too long"
+    reply = write_bytes("ann", "LOAD\n{lines}END\n", 10s)
+    expect reply.bytes() == "ERR limit the request is too long\n"
+    expect reply.is_closed()
     expect send("bo", "LIST COMPUTERS") == "OK 0"
   })
 }

@@ -13,6 +13,9 @@ pub type Reason =
   | frozen        // A committed wave would have a computer that's frozen in its week.
   | past          // The week is over.
   | limit         // The request would exceed a quota.
+  | denied        // The connection didn't begin with a good token.
+  | busy          // The server is full, or has had too many attempts to sign in.
+  | down          // A write may or may not have been saved.
 
 pub data Rejection { reason: Reason, detail: Text }
 

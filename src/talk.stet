@@ -9,7 +9,7 @@ import server/saved_state
 import ./commands
 import ./limits
 import ./protocol { Request }
-import ./rejection { Rejection }
+import ./rejection { Reason, Rejection }
 import ./session { Session }
 
 // A session ends with its connection, so a planner who has signed in gets time to think.
@@ -23,6 +23,16 @@ pub const options: listener.Options = listener.Options {
   // together.
   memory_per_connection: 48 << 20,
 }
+
+// A refusal that ends the connection. A plain Rejection keeps it.
+type LastReply { rejection: Rejection }
+
+fn LastReply.new(reason: Reason, detail: Str) -> LastReply {
+  LastReply { rejection: Rejection(reason, detail) }
+}
+
+const busy = Rejection(:busy, "try again later")
+const too_long = Rejection(:limit, "the request is too long")
 
 // A port that's added to this list could let one session learn of another. `Rates` is for sign-in.
 pub fn handle_connection(edit connection: listener.Connection, tokens: config.Tokens)
@@ -38,10 +48,18 @@ pub fn handle_connection(edit connection: listener.Connection, tokens: config.To
 
   // No other mistake in a request costs a planner the session.
   claim if succeeds {
-    sign_in returned none or read_load failed _ or respond failed error.Error(_)
+    sign_in failed LastReply(_) or read_load failed _ or respond failed error.Error(_)
   }
 
-  planner = sign_in(edit connection, tokens) else return
+  {
+    planner = sign_in(edit connection, tokens)
+    converse(edit connection, planner)
+  } catch LastReply(last) {
+    send_reply(edit connection, last.rejection.reply())
+  }
+}
+
+fn converse(edit connection: listener.Connection, planner: Str) {
   var session = Session(planner), awaits_end = false
   connection.idle_timeout = session_idle_timeout
   loop {
@@ -50,12 +68,11 @@ pub fn handle_connection(edit connection: listener.Connection, tokens: config.To
     reply = respond(edit connection, edit session, edit awaits_end, line) catch e {
       match e {
         Rejection(rejection) => rejection.reply()
-        NestedLoad(_) =>
-          return send_reply(edit connection, "ERR bad a load can't hold another LOAD")
+        LastReply(last) => fail last
         listener.EndReason(reason) => fail reason
         error.Error(failure) => {
           Log.line("can't save a change: {failure}")
-          return send_reply(edit connection, "ERR down the change may not have been saved")
+          fail LastReply(:down, "the change may not have been saved")
         }
       }
     }
@@ -101,8 +118,6 @@ fn parse_command(edit awaits_end: Bool, line: [u8]) -> Request {
   request
 }
 
-type NestedLoad {}
-
 // A load that's too large or holds another ends the connection, so that the rest of it isn't run
 // line by line.
 fn read_load(edit connection: listener.Connection) -> List<List<u8>> {
@@ -119,32 +134,27 @@ fn read_load(edit connection: listener.Connection) -> List<List<u8>> {
   loop {
     line = next_line(edit connection, limits.max_line_size)
     if protocol.ends_load(line) { return lines }
-    if protocol.begins_load(line) { fail NestedLoad {} }
+    if protocol.begins_load(line) { fail LastReply(:bad, "a load can't hold another LOAD") }
     size += line.size
     lines.push(line)
     if lines.size > limits.max_load_lines or size > limits.max_load_size {
-      fail listener.EndReason.too_long
+      fail LastReply { rejection: too_long }
     }
   }
 }
 
-// Reads the first line, and returns the planner's name if it has a good token.
-fn sign_in(edit connection: listener.Connection, tokens: config.Tokens) -> Text? {
-  token = protocol.parse_login(next_line(edit connection, limits.max_login_size)) else {
-    send_reply(edit connection, "ERR denied begin with LOGIN token")
-    return none
+// Reads the first line, which has to have a good token, and returns the planner's name.
+fn sign_in(edit connection: listener.Connection, tokens: config.Tokens) -> Text {
+  line = next_line(edit connection, limits.max_login_size)
+  token = protocol.parse_login(line) else fail LastReply(:denied, "begin with LOGIN token")
+  planner = match auth_throttle.verify_token_text(connection.socket, token, tokens) {
+    :valid(name) => name
+    :invalid => fail LastReply(:denied, "wrong token")
+    :try_later => fail LastReply { rejection: busy }
   }
 
-  match auth_throttle.verify_token_text(connection.socket, token, tokens) {
-    :valid(planner) => {
-      send_reply(edit connection, "OK {planner}")
-      return planner
-    }
-    :invalid => send_reply(edit connection, "ERR denied wrong token")
-    :try_later => send_reply(edit connection, "ERR busy try again later")
-  }
-
-  none
+  send_reply(edit connection, "OK {planner}")
+  planner
 }
 
 // To the listener, each line is a request of its own, even in a load. So the wait for a line has
@@ -161,10 +171,11 @@ fn send_reply(edit connection: listener.Connection, reply: Str) {
   connection.flush()
 }
 
+// The listener calls this when it ends a connection itself, as it does for an overlong line.
 pub fn send_goodbye(socket: net.Conn, reason: listener.EndReason) {
   match reason {
-    :full => _ = Net.write(socket, "ERR busy try again later\n")
-    :too_long => _ = Net.write(socket, "ERR limit the request is too long\n")
+    :full => _ = Net.write(socket, "{busy.reply()}\n")
+    :too_long => _ = Net.write(socket, "{too_long.reply()}\n")
     :draining | :idle | :stopped(_) | :closed | :aborted => {}
   }
 }
