@@ -8,6 +8,9 @@ import ./schedule { Withdrawal }
 import ./state { Finding, Freeze }
 import ./weeks { Period, Week }
 
+// What a line outside a load may be.
+pub type Line = load | end | request(Request) | unknown
+
 pub type Request =
   | record(Edit)
   | query(Query)
@@ -48,16 +51,22 @@ pub fn parse_login(line: [u8]) -> Text? {
 pub fn begins_load(line: [u8]) -> Bool { line.trim().equals_no_case_ascii("load") }
 pub fn ends_load(line: [u8]) -> Bool { line.trim().equals_no_case_ascii("end") }
 
+// Parses a line that's outside any load.
+pub fn parse_line(line: [u8]) -> Line {
+  if ends_load(line) { return :end }
+  if begins_load(line) { return :load }
+  if parse_request(line) is some(request) { :request(request) } else { :unknown }
+}
+
 // Parses one of the lines between LOAD and END.
 pub fn parse_edit(line: [u8]) -> Edit {
-  request = parse(line) catch Rejection { reason: :unknown, .. } { fail not_an_edit }
-  :record(change) = request else fail not_an_edit
+  some(:record(change)) =
+    parse_request(line) else fail Rejection(:bad, "a load holds only edits to the inventory")
   change
 }
 
-const not_an_edit = Rejection(:bad, "a load holds only edits to the inventory")
-
-pub fn parse(line: [u8]) -> Request {
+// Returns none if there's no such command, and fails if its arguments are wrong.
+fn parse_request(line: [u8]) -> Request? {
   text = line.utf8_lossy().lower_ascii()
   words = text.words().list()
   match words[..] {
@@ -102,7 +111,7 @@ pub fn parse(line: [u8]) -> Request {
     ["withdraw", "wave", week] => :withdraw(:wave(parse_week(week)))
     ["withdraw", "computer", name] => :withdraw(:unit(parse_name(name)))
     [command, ..] if usage(command) is some(form) => fail Rejection(:bad, "usage: {form}")
-    else => fail Rejection(:unknown, "command")
+    else => none
   }
 }
 

@@ -1,6 +1,6 @@
 test "whatever follows a command, a refusal is one printable line" (arguments: List<u8>) {
   command = each("", "COMPUTER a ", "GROUP g ", "COUNTER c ", "PLAN 2030-01-07 1 ", "COMMIT ")
-  _ = parse(concat([command, arguments])) catch rejection {
+  _ = parse_line(concat([command, arguments])) catch rejection {
     expect rejection.reply().bytes.all(byte => byte is ' '..='~')
   }
 }
@@ -41,5 +41,5 @@ test "a word that's missing, extra or misspelled is refused, and never guessed a
     "WITHDRAW WAVE",
     "WITHDRAW COMPUTER a b",
   )
-  expect parse(line) fails Rejection { reason: :bad, .. }
+  expect parse_line(line) fails Rejection { reason: :bad, .. }
 }

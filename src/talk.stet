@@ -8,7 +8,7 @@ import server/rate
 import server/saved_state
 import ./commands
 import ./limits
-import ./protocol { Request }
+import ./protocol
 import ./rejection { Reason, Rejection }
 import ./session { Session }
 
@@ -40,15 +40,15 @@ pub fn handle_connection(edit connection: listener.Connection, tokens: config.To
   // Any other read would count a planner's pause against the time for the line before it.
   claim never uses listener.Connection.read_line except [next_line]
   claim never uses listener.Connection.send except [send_reply]
-  claim before respond(_, _, _, _) { auth_throttle.verify_token_text returned :valid(_) }
-  claim never uses saved_state.Store except [respond]
+  claim before Dialog.answer(_, _, _) { auth_throttle.verify_token_text returned :valid(_) }
+  claim never uses saved_state.Store except [Dialog.answer]
 
   // If a load isn't read to its END, what follows may be the rest of it, and so never runs.
-  claim before respond(_, _, _, _) { read_load never failed }
+  claim before Dialog.answer(_, _, _) { read_load never failed }
 
   // No other mistake in a request costs a planner the session.
   claim if succeeds {
-    sign_in failed LastReply(_) or read_load failed _ or respond failed error.Error(_)
+    sign_in failed LastReply(_) or read_load failed _ or Dialog.answer failed error.Error(_)
   }
 
   {
@@ -60,12 +60,12 @@ pub fn handle_connection(edit connection: listener.Connection, tokens: config.To
 }
 
 fn converse(edit connection: listener.Connection, planner: Str) {
-  var session = Session(planner), awaits_end = false
+  var dialog = Dialog { session: Session(planner) }
   connection.idle_timeout = session_idle_timeout
   loop {
     line = next_line(edit connection, limits.max_line_size)
     if line.trim().is_empty() { continue }
-    reply = respond(edit connection, edit session, edit awaits_end, line) catch e {
+    reply = dialog.answer(edit connection, line) catch e {
       match e {
         Rejection(rejection) => rejection.reply()
         LastReply(last) => fail last
@@ -81,41 +81,37 @@ fn converse(edit connection: listener.Connection, planner: Str) {
   }
 }
 
-fn respond(
-  edit connection: listener.Connection,
-  edit session: Session,
-  edit awaits_end: Bool,
-  line: [u8],
-) -> Text {
-  claim if fails { identical(session, old session) }
-  claim before commands.respond(_, request) { not (old awaits_end and request is :record(_)) }
+// What a connection keeps from one line to the next. RESET clears just the Session.
+type Dialog { session: Session, lone_edits: LoneEdits = :allowed }
 
-  if protocol.begins_load(line) { return commands.load(read_load(edit connection)) }
-  commands.respond(edit session, parse_command(edit awaits_end, line))
-}
+// An unknown command may have been a mistyped LOAD, whose edits mustn't run one by one.
+type LoneEdits = allowed | stopped_until_end
 
-// An unknown command may have been a mistyped LOAD, whose edits mustn't run one by one. So it sets
-// `awaits_end`, which is kept outside the Session so that RESET doesn't clear it.
-fn parse_command(edit awaits_end: Bool, line: [u8]) -> Request {
-  claim awaits_end
-    == (protocol.parse failed Rejection { reason: :unknown, .. }
-      or (old awaits_end and not protocol.ends_load(line)))
-
-  if protocol.ends_load(line) {
-    awaits_end = false
-    fail Rejection(:bad, "no load is open")
+fn Dialog.answer(edit self, edit connection: listener.Connection, line: [u8]) -> Text {
+  claim if fails { identical(@session, old @session) }
+  claim before commands.respond(_, request) {
+    not (old @lone_edits == :stopped_until_end and request is :record(_))
   }
 
-  request = protocol.parse(line) catch rejection {
-    if rejection.reason is :unknown { awaits_end = true }
-    fail rejection
-  }
+  claim (@lone_edits == :stopped_until_end)
+    == (protocol.parse_line returned :unknown
+      or (old @lone_edits == :stopped_until_end and not protocol.ends_load(line)))
+  claim if protocol.parse_line returned :unknown { fails Rejection { reason: :unknown, .. } }
 
-  if awaits_end and request is :record(_) {
-    fail Rejection(:bad, "an unknown command may have been a LOAD, so send END first")
+  match protocol.parse_line(line) {
+    :unknown => {
+      @lone_edits = :stopped_until_end
+      fail Rejection(:unknown, "command")
+    }
+    :end => {
+      @lone_edits = :allowed
+      fail Rejection(:bad, "no load is open")
+    }
+    :request(:record(_)) if @lone_edits is :stopped_until_end =>
+      fail Rejection(:bad, "an unknown command may have been a LOAD, so send END first")
+    :request(request) => commands.respond(edit @session, request)
+    :load => commands.load(read_load(edit connection))
   }
-
-  request
 }
 
 // A load that's too large or holds another ends the connection, so that the rest of it isn't run
