@@ -1,10 +1,11 @@
 // Packs ready units into a draft of weekly waves.
-import ./units { Unit }
+import ./calendars { Calendar }
 import ./names { Name, Need }
 import ./promises
 import ./readiness { Basis }
 import ./state { State }
-import ./weeks { Period, Week }
+import ./units { Unit }
+import ./weeks { Week }
 
 // The week that a planner has chosen for each of some computers.
 pub type Pins = Map<Name, Week>
@@ -46,7 +47,7 @@ pub fn pack(
   state: State,
   assumed: Set<Need>,
   pins: Pins,
-  calendar: [Week],
+  planned_weeks: [Week],
   max_size: Size,
 ) -> Draft {
   claim every wave in result.waves { promises.keeps_pins(state, pins, wave.computers, wave.week) }
@@ -56,9 +57,11 @@ pub fn pack(
     }
   }
 
-  open = open_weeks(state, calendar)
-  (candidates, unready) = gather(state, assumed, pins, open)
-  var slots = open.map(week => Slot(state, week, max_size))
+  calendar = calendars.for_office(state, planned_weeks)
+  (candidates, unready) = gather(state, assumed, pins, calendar)
+  var slots = planned_weeks
+    .map(week => Slot(state, week, calendar.position(week), max_size))
+    .filter(slot => not calendar.is_frozen_at(slot.position))
   var left_out = List<LeftOut>()
   for done, candidate in candidates {
     invariant all_keep_pins(state, pins, slots)
@@ -85,7 +88,7 @@ fn gather(
   state: State,
   assumed: Set<Need>,
   pins: Pins,
-  open: [Week],
+  calendar: Calendar,
 ) -> (List<Candidate>, List<LeftOut>) {
   claim every it in result.0 { it.knows_its_pins(state, pins) }
   claim every name: Name {
@@ -105,20 +108,14 @@ fn gather(
 
     pinned_weeks = unit.computers.filter_map(computer => pins.get(computer))
     if readiness.basis_of(state, unit, assumed) is some(basis) {
-      candidates.push(Candidate(state, unit, basis, pinned_weeks, open))
+      candidates.push(Candidate(state, unit, basis, pinned_weeks, calendar))
     } else if not pinned_weeks.is_empty() {
       unready.push(LeftOut { unit, obstacle: :not_ready })
     }
   }
 
-  candidates.sort_by(it => it.rank())
+  candidates.sort_with((one, other) => one.goes_before(other))
   (candidates, unready)
-}
-
-// The weeks that no office-wide freeze covers.
-fn open_weeks(state: State, calendar: [Week]) -> List<Week> {
-  closed = state.office_wide_freezes().map(name => state.period_of(name))
-  calendar.filter(week => not closed.any(it => it.has(week)))
 }
 
 // Fails with the first obstacle that applies.
@@ -126,7 +123,7 @@ fn find_slot(
   state: State,
   slots: [Slot],
   candidate: Candidate,
-  calendar: [Week],
+  calendar: Calendar,
   max_size: Size,
 ) -> Int {
   claim if succeeds {
@@ -135,36 +132,16 @@ fn find_slot(
   }
 
   candidate.check_suits_plan(calendar, max_size)
-  frozen = frozen_periods(state, candidate.unit)
+  own_calendar = calendar.for_unit(state, candidate.unit)
   var obstacle = Obstacle.frozen
   for at, slot in slots {
-    week = slot.wave.week
-    if candidate.pin() is some(pinned) and pinned != week { continue }
-    if frozen.any(it => it.has(week)) { continue }
+    if candidate.pin() is some(pinned) and pinned != slot.wave.week { continue }
+    if own_calendar.is_frozen_at(slot.position) { continue }
     if slot.has_room_for(candidate) { return at }
     obstacle = :no_room
   }
 
   fail obstacle
-}
-
-// The periods of the freezes that name any of the unit's computers.
-fn frozen_periods(state: State, unit: Unit) -> List<Period> {
-  var freezes = Set<Name>()
-  for computer in unit.computers { freezes.extend(state.freezes_naming(computer)) }
-  freezes.map(name => state.period_of(name))
-}
-
-// How many of the open weeks, which are in order, the unit isn't frozen in. Freezes may overlap.
-fn count_unfrozen(state: State, unit: Unit, open: [Week]) -> Int {
-  var is_frozen = List.filled(open.size, false)
-  for period in frozen_periods(state, unit) {
-    start = open.partition_point(week => week < period.first)
-    end = open.partition_point(week => week <= period.last)
-    is_frozen[start..end].fill(true)
-  }
-
-  is_frozen.count(it => not it)
 }
 
 // ## A unit to place
@@ -174,8 +151,8 @@ type Candidate {
   basis: Basis,
   demands: List<Demand>,
   pinned_weeks: List<Week>,
-  // How many weeks of the plan it isn't frozen in. Every pinned unit counts as having one.
-  choices: Int,
+  // How many weeks of the plan it isn't frozen in, full or not. It's none if the unit is pinned.
+  unfrozen_count: Int?,
 }
 
 // How many of a counter's desks a unit has, and how many the counter can do without.
@@ -186,30 +163,49 @@ fn Candidate.new(
   unit: Unit,
   basis: Basis,
   pinned_weeks: [Week],
-  open: [Week],
+  calendar: Calendar,
 ) -> Candidate {
   demands = desks_by_counter(state, unit.computers).map((name, desks) => {
     counter = state.counters.get(name) else panic("an index only has rows that exist")
     Demand { counter: name, desks, spare: counter.desks.size - counter.required }
   })
 
-  choices = if pinned_weeks.is_empty() { count_unfrozen(state, unit, open) } else { 1 }
-  Candidate { unit, basis, demands, pinned_weeks, choices }
+  unfrozen_count = if pinned_weeks.is_empty() {
+    calendar.for_unit(state, unit).count_unfrozen()
+  } else {
+    none
+  }
+
+  Candidate { unit, basis, demands, pinned_weeks, unfrozen_count }
 }
 
 fn Candidate.size(self) -> Size { @unit.computers.size }
 
 fn Candidate.pin(self) -> Week? { @pinned_weeks.first() }
 
-// Pinned units come first. Within each lot, tested ones lead, so that an assumption alone never
-// displaces one. Next are those with desks, which a counter may release only a few at a time, then
-// those with the fewest weeks to choose from, and then the largest.
-fn Candidate.rank(self) -> (Bool, Bool, Bool, Int, Int) {
-  (@pin() is none, @basis is :assumed, @demands.is_empty(), @choices, -@size())
+fn Candidate.is_pinned(self) -> Bool { not @pinned_weeks.is_empty() }
+
+fn Candidate.has_desks(self) -> Bool { not @demands.is_empty() }
+
+// The packing order, in which the first difference decides.
+fn Candidate.goes_before(self, other: Candidate) -> Bool {
+  if @is_pinned() != other.is_pinned() { return @is_pinned() }
+
+  // An assumption alone never displaces a tested unit.
+  if @basis != other.basis { return @basis is :tested }
+
+  // A counter may release only a few desks at a time.
+  if @has_desks() != other.has_desks() { return @has_desks() }
+
+  if @unfrozen_count is some(mine) and other.unfrozen_count is some(theirs) and mine != theirs {
+    return mine < theirs
+  }
+
+  @size() > other.size()
 }
 
 // Fails with the first obstacle that's there however empty and unfrozen the weeks are.
-fn Candidate.check_suits_plan(self, calendar: [Week], max_size: Size) {
+fn Candidate.check_suits_plan(self, calendar: Calendar, max_size: Size) {
   if @demands.first_where(it => it.desks > it.spare) is some(demand) {
     fail Obstacle.counter(demand.counter)
   }
@@ -231,13 +227,14 @@ fn desks_by_counter(state: State, computers: [Name]) -> Map<Name, Int> {
 
 // ## A week that's being filled
 
-// Both counts include what's already committed for the week.
-type Slot { wave: Wave, moving: Int, desks_out: Map<Name, Int> }
+// `position` is the week's in the Calendar. Both counts include what's already committed for it.
+type Slot { wave: Wave, position: Int, moving: Int, desks_out: Map<Name, Int> }
 
-fn Slot.new(state: State, week: Week, max_size: Size) -> Slot {
+fn Slot.new(state: State, week: Week, position: Int, max_size: Size) -> Slot {
   booked = state.booked_in(week)
   Slot {
     wave: Wave { week, max_size },
+    position,
     moving: booked.size,
     desks_out: desks_by_counter(state, booked),
   }
