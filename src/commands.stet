@@ -6,11 +6,10 @@ import server/listener
 import server/rules
 import server/saved_state
 import ./inventory
-import ./names { Name, Need }
-import ./packing
+import ./names { Need }
+import ./packing { Wave }
 import ./promises
-import ./protocol { Portion, Request }
-import ./rejection { Rejection }
+import ./protocol { Request }
 import ./reports
 import ./schedule { Withdrawal }
 import ./session { Session }
@@ -26,7 +25,8 @@ pub fn respond(edit session: Session, request: Request) -> Text
   }
 
   claim before inventory.apply(_, change, _) { request == :record(change) }
-  claim before commit(_, week, portion) { request == :commit(week, portion) }
+  claim before commit_whole(_, week) { request == :commit(week, :whole) }
+  claim before commit_tested(_, week) { request == :commit(week, :tested) }
   claim before withdraw(_, withdrawal) { request == :withdraw(withdrawal) }
 
   // A plan is made from all of this session's pins.
@@ -34,7 +34,8 @@ pub fn respond(edit session: Session, request: Request) -> Text
 
   // A write that's confirmed was carried out.
   claim if succeeds and request is :record(_) { inventory.apply returned _ }
-  claim if succeeds and request is :commit(_, _) { commit returned _ }
+  claim if succeeds and request is :commit(_, :whole) { commit_whole returned _ }
+  claim if succeeds and request is :commit(_, :tested) { commit_tested returned _ }
   claim if succeeds and request is :withdraw(_) { withdraw returned _ }
 
   // A write is one change, which is saved if it's confirmed. A refusal changes nothing.
@@ -83,7 +84,8 @@ pub fn respond(edit session: Session, request: Request) -> Text
 
       reports.list_draft(session.draft)
     }
-    :commit(week, portion) => commit(edit session, week, portion)
+    :commit(week, :whole) => commit_whole(edit session, week)
+    :commit(week, :tested) => commit_tested(edit session, week)
     :withdraw(withdrawal) => withdraw(session, withdrawal)
   }
 }
@@ -123,56 +125,54 @@ fn apply_lines(edit state: State, lines: [List<u8>], today: time.Date) -> List<N
   bad_news
 }
 
-fn commit(edit session: Session, week: Week?, portion: Portion) -> Text {
+fn commit_whole(edit session: Session, week: Week?) -> Text {
   spec drafted = (old session).draft.waves
-  claim before schedule.commit(_, chosen, _) {
-    if portion is :whole { promises.are_chosen(drafted, week, chosen) }
-  }
-
-  claim before schedule.commit_tested(_, chosen, _) {
-    portion is :tested and promises.are_chosen(drafted, week, chosen)
-  }
-
+  claim before schedule.commit(_, chosen, _) { promises.are_chosen(drafted, week, chosen) }
+  claim schedule.commit_tested never called
   claim if succeeds { schedule.commit returned _ }
 
   // The draft loses just the computers that were booked.
   claim identical(session.draft.left_out, (old session).draft.left_out)
-  claim if succeeds and portion is :whole {
+  claim if succeeds {
     promises.keeps_held(drafted, session.draft.waves, week, Set())
   }
 
-  claim if succeeds and portion is :tested {
-    any schedule.commit_tested returned held {
-      promises.keeps_held(drafted, session.draft.waves, week, held)
-    }
-  }
-
-  waves = session.draft.waves.filter(wave => wave.is_chosen(week))
-  if waves.is_empty() { fail Rejection(:missing, "no such wave in the draft") }
-  held = database.change(rules.no_caller(), (state, tx) => {
-    match portion {
-      :whole => {
-        schedule.commit(edit state, waves, time.date(tx.now))
-        Set<Name>()
-      }
-      :tested => schedule.commit_tested(edit state, waves, time.date(tx.now))
-    }
+  waves = session.draft.choose(week)
+  database.change(rules.no_caller(), (state, tx) => {
+    schedule.commit(edit state, waves, time.date(tx.now))
   })
 
-  session.draft.keep_held(week, held)
-  var booked = 0
-  for wave in waves {
-    count = wave.computers.count(computer => not held.has(computer))
-    if count > 0 {
-      Log.line("{session.planner} committed {count} computers for {wave.week}")
-    }
+  session.draft.remove(week)
+  log_commit(session, waves)
+  reports.confirm_commit(waves)
+}
 
-    booked += count
+fn commit_tested(edit session: Session, week: Week?) -> Text {
+  spec drafted = (old session).draft.waves
+  claim before schedule.commit_tested(_, chosen, _) { promises.are_chosen(drafted, week, chosen) }
+  claim if succeeds { schedule.commit returned _ }
+
+  // The draft loses just the computers that were booked.
+  claim identical(session.draft.left_out, (old session).draft.left_out)
+  claim if succeeds {
+    any schedule.commit_tested returned split {
+      promises.keeps_held(drafted, session.draft.waves, week, split.held)
+    }
   }
 
-  match portion {
-    :whole => "OK booked={booked}"
-    :tested => "OK booked={booked} held={held.size}"
+  waves = session.draft.choose(week)
+  split = database.change(rules.no_caller(), (state, tx) => {
+    schedule.commit_tested(edit state, waves, time.date(tx.now))
+  })
+
+  session.draft.keep_held(week, split.held)
+  log_commit(session, split.booked)
+  reports.confirm_tested_commit(split)
+}
+
+fn log_commit(session: Session, booked: [Wave]) {
+  for wave in booked {
+    Log.line("{session.planner} committed {wave.computers.size} computers for {wave.week}")
   }
 }
 
@@ -184,7 +184,7 @@ fn withdraw(session: Session, withdrawal: Withdrawal) -> Text {
     database.change(rules.no_caller(), (state, _) => { schedule.withdraw(edit state, withdrawal) })
 
   Log.line("{session.planner} withdrew {computers.size} computers, including {computers[0]}")
-  "OK withdrawn={computers.size}"
+  reports.confirm_withdrawal(computers)
 }
 
 // Runs long work on one snapshot of the State, while other connections are served.

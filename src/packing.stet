@@ -3,6 +3,7 @@ import ./calendars { Calendar }
 import ./names { Name, Need }
 import ./promises
 import ./readiness { Basis }
+import ./rejection { Rejection }
 import ./state { State }
 import ./units { Unit }
 import ./weeks { Week }
@@ -16,9 +17,18 @@ pub data Draft { waves: List<Wave> = [], left_out: List<LeftOut> = [] }
 pub data Wave { week: Week, max_size: Size, computers: List<Name> = [], basis: Basis = :tested }
 
 // A commit chooses one week's wave or, with no week, every wave.
-pub fn Wave.is_chosen(self, week: Week?) -> Bool { week is none or week == @week }
+fn Wave.is_chosen(self, week: Week?) -> Bool { week is none or week == @week }
 
-// After a commit, the chosen waves keep just their held computers, and leave if they have none.
+pub fn Draft.choose(self, week: Week?) -> List<Wave> {
+  chosen = @waves.filter(wave => wave.is_chosen(week))
+  if chosen.is_empty() { fail Rejection(:missing, "no such wave in the draft") }
+  chosen
+}
+
+// After a plain commit, the chosen waves leave.
+pub fn Draft.remove(edit self, week: Week?) { @waves.retain(wave => not wave.is_chosen(week)) }
+
+// After one with TESTED, they keep just their held computers, and leave if they have none.
 pub fn Draft.keep_held(edit self, week: Week?, held: Set<Name>) {
   claim promises.keeps_held(old @waves, @waves, week, held)
 

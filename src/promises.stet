@@ -1,11 +1,11 @@
 // The spec's rules, worded for proofs. These never run, and share no code with the checks in
 // safety.stet. `State.rules` has every saved change prove that it keeps them.
 import time
-import ./units { Unit }
 import ./inventory { Edit }
 import ./names { Name }
 import ./packing { LeftOut, Pins, Wave }
 import ./state { Counter, Freeze, Group, State }
+import ./units { Unit }
 import ./weeks { Week }
 
 // The week's Sunday is before today.

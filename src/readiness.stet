@@ -1,8 +1,8 @@
 // Works out what could migrate, given the findings and a session's assumed fixes.
-import ./units { Unit }
 import ./names { Need }
-import ./state { State }
 import ./promises
+import ./state { State }
+import ./units { Unit }
 
 // Why a unit is ready: by the findings alone, or only with some assumed fix.
 pub type Basis = tested | assumed

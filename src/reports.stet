@@ -1,14 +1,15 @@
-// Words the replies to queries and edits. A row is a line of KEY=VALUE words, and a value may be a
+// Words the replies to queries and writes. A row is a line of KEY=VALUE words, and a value may be a
 // list.
 import time
-import ./units { Unit }
 import ./names { Name, Need }
-import ./packing { Draft, LeftOut, Pins }
+import ./packing { Draft, LeftOut, Pins, Wave }
 import ./protocol { Query }
 import ./readiness { Ready }
 import ./risks
+import ./schedule { Split }
 import ./session { Session }
 import ./state { Finding, State }
+import ./units { Unit }
 
 pub fn answer(state: State, session: Session, query: Query, today: time.Date) -> Text {
   match query {
@@ -44,6 +45,16 @@ pub fn confirm_edits(edited: State, bad_news: [Need]) -> Text {
   unused = Set.of(bad_news).keys().filter(need => not edited.need_counts.has(need))
   if unused.is_empty() { "OK" } else { "OK unused={commas(unused)}" }
 }
+
+pub fn confirm_commit(booked: [Wave]) -> Text {
+  "OK booked={booked.sum(wave => wave.computers.size)}"
+}
+
+pub fn confirm_tested_commit(split: Split) -> Text {
+  "{confirm_commit(split.booked)} held={split.held.size}"
+}
+
+pub fn confirm_withdrawal(computers: [Name]) -> Text { "OK withdrawn={computers.size}" }
 
 fn show_computer(state: State, name: Name) -> Text {
   needs = state.computer(name).needs

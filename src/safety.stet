@@ -1,12 +1,12 @@
 // The checks that keep committed waves safe. They read only the saved State, so no session's
 // assumptions can reach them.
 import time
-import ./units
 import ./names { Name, Need }
 import ./packing { Wave }
 import ./promises
 import ./rejection { Rejection }
 import ./state { Computer, Counter, Freeze, Group, State }
+import ./units
 import ./weeks { Week }
 
 // The first of a computer's needs that hasn't been found compatible.

@@ -1,13 +1,13 @@
 // Changes to the committed waves. Each runs on a draft of the State, which is discarded if it
 // fails.
 import time
-import ./units
 import ./names { Name }
 import ./packing { Wave }
 import ./promises
 import ./rejection { Rejection }
 import ./safety
 import ./state { State }
+import ./units
 import ./weeks { Week }
 
 // The waves may rest on assumptions, and anything may have changed since they were drafted, so
@@ -99,22 +99,27 @@ spec fn has_added(before: State, after: State, computers: [Name], week: Week) ->
   }
 }
 
-// Commits the waves' tested units, and returns their other computers, which are held.
-pub fn commit_tested(edit state: State, waves: [Wave], today: time.Date) -> Set<Name> {
+// The waves as they were booked, none of them empty, and the computers that were held out of them.
+pub data Split { booked: List<Wave>, held: Set<Name> }
+
+// Commits the waves' tested units, and holds their other computers.
+pub fn commit_tested(edit state: State, waves: [Wave], today: time.Date) -> Split {
   claim promises.keeps_bookings(old state, state)
   claim promises.keeps_inventory(old state, state)
   claim if succeeds { promises.books_safely(old state, state, today) }
-  claim if succeeds { promises.books_all_but(old state, state, waves, result) }
+  claim if succeeds { promises.books_all_but(old state, state, waves, result.held) }
   claim if succeeds {
     every name: Name {
-      result.has(name)
+      result.held.has(name)
         == (promises.is_drafted(waves, name) and not promises.is_tested(old state, name))
     }
   }
 
   claim if succeeds and promises.are_apart(waves) {
     every wave in waves {
-      if any name in wave.computers { not result.has(name) } { promises.has_room(state, wave, 0) }
+      if any name in wave.computers { not result.held.has(name) } {
+        promises.has_room(state, wave, 0)
+      }
     }
   }
 
@@ -138,7 +143,7 @@ pub fn commit_tested(edit state: State, waves: [Wave], today: time.Date) -> Set<
   prove promises.is_drafted(waves, first) and promises.is_tested(state, first)
   commit(edit state, moving, today)
   proof booking_the_rests_books_all_but_the_held(old state, state, waves, held, moving)
-  held
+  Split { booked: moving, held }
 }
 
 // A wave that's out of date is refused, even if the part at fault would be held.
