@@ -1,9 +1,10 @@
 // Planners send random commands to the real server, and each reply is compared with the model.
+// This file only draws and sends them. Their rules are in model_commands.tests.
 import server/scenarios { close, day, kill, move_clock, power_loss, send_sigterm, start }
 import ./dice { Dice }
 import ./helpers { send, send_unanswered, sign_in, with_server }
-import ./model { Edit, Office, Pins }
-import ./model_drafts { Draft }
+import ./model { Edit, Office }
+import ./model_commands { Answer }
 import ./model_replies { Exchanges }
 
 test "the server agrees with the model" (seed: u64) with scenarios {
@@ -105,11 +106,8 @@ type Trial { dice: Dice, office: Office = Office {} }
 type Planner {
   connection: Text,
   name: Text,
-  assumed: List<Text> = [],
-  pins: Pins = Map(),
-  draft: Draft = Draft {},
+  session: model_commands.Session = model_commands.Session {},
   open_load: List<Edit>? = none,
-  has_mistyped: Bool = false,
 }
 
 fn Planner.new(connection: Text, name: Text) -> Planner { Planner { connection, name } }
@@ -148,7 +146,10 @@ fn Trial.step(edit self, edit planner: Planner) {
       22 | 23 => @retract(edit planner)
       24..=29 => @plan(edit planner)
       30..=37 => @commit(edit planner, is_tested: false)
-      38..=43 => @commit_tested(edit planner)
+      38..=43 => {
+        if @dice.below(3) > 0 { @draft_a_mixed_wave(edit planner) }
+        @commit(edit planner, is_tested: true)
+      }
       44..=51 => @pin(edit planner)
       52 | 53 => @unpin(edit planner)
       54 => planner.reset()
@@ -163,9 +164,9 @@ fn Trial.step(edit self, edit planner: Planner) {
 
 fn Trial.compare_reports(edit self, planner: Planner) {
   if planner.open_load is not none { return }
-  planner.check([("DRAFT", model_replies.listing(planner.draft.rows))])
-  planner.check([("PINS", model_replies.pins(planner.pins))])
-  planner.check(model_replies.about_migration(@office, planner.assumed))
+  planner.check([("DRAFT", model_replies.listing(planner.session.draft.rows))])
+  planner.check([("PINS", model_replies.pins(planner.session.pins))])
+  planner.check(model_replies.about_migration(@office, planner.session.assumed))
   planner.check(model_replies.about_inventory(@office).filter(_ => @dice.below(12) == 0))
 }
 
@@ -175,32 +176,19 @@ fn Planner.check(self, exchanges: Exchanges) {
   }
 }
 
-// Sends a request, which has to be refused for one of `faults`, or accepted if there are none.
-fn Planner.attempt(self, request: Str, faults: [Text], confirmation: Str = "OK") -> Bool {
-  reply = send(@connection, request)
-  if faults.is_empty() {
-    expect reply == confirmation
-  } else {
-    expect faults.any(fault => reply.starts_with("ERR {fault} "))
-  }
-
-  faults.is_empty()
+fn Planner.attempt(self, request: Str, answer: Answer) {
+  expect_answer(request, send(@connection, request), answer)
 }
 
-fn fault_if(is_broken: Bool, reason: Text) -> List<Text> {
-  if is_broken { [reason] } else { [] }
+fn expect_answer(request: Str, reply: Str, answer: Answer) {
+  match answer {
+    :exactly(expected) => expect (request, reply) == (request, expected[..])
+    :refused(reasons) => expect reasons.any(reason => reply.starts_with("ERR {reason} "))
+  }
 }
 
 fn Trial.record(edit self, planner: Planner, change: Edit) {
-  if planner.has_mistyped {
-    refusal = "ERR bad an unknown command may have been a LOAD, so send END first"
-    return planner.check([(change.line(), refusal)])
-  }
-
-  var next = copy @office
-  faults = next.apply(change)
-  confirmation = model_replies.confirmation(next, [change])
-  if planner.attempt(change.line(), faults, confirmation) { @office = next }
+  planner.attempt(change.line(), planner.session.record(edit @office, change))
 }
 
 // The other planners carry on while it's open.
@@ -214,46 +202,30 @@ fn Planner.send_without_end(self, changes: [Edit]) {
   send_unanswered(@connection, "LOAD\n" + changes.map(it => "{it.line()}\n").join(""))
 }
 
-// A load is refused at the first line that would be refused by itself.
 fn Trial.end_load(edit self, planner: Planner, changes: [Edit]) {
-  var next = copy @office, faults = List<Text>()
-  for index, change in changes {
-    if faults.is_empty() {
-      faults = next.apply(change).map(it => "{it} line {index + 1}:")
-    }
-  }
-
-  if planner.attempt("END", faults, model_replies.confirmation(next, changes)) { @office = next }
+  planner.attempt("END", model_commands.load(edit @office, changes))
 }
 
 fn Trial.withdraw(edit self, planner: Planner) {
   (week, computer) = (@dice.one_of(model.weeks), @dice.computer())
-  (target, freed) = if @dice.below(2) == 0 {
-    ("WAVE {week}", @office.wave(week))
+  if @dice.below(2) == 0 {
+    planner.attempt("WITHDRAW WAVE {week}", model_commands.withdraw_wave(edit @office, week))
   } else {
-    ("COMPUTER {computer}", @office.linked(computer).filter(it => @office.week_of(it) is not none))
-  }
-
-  faults = fault_if(freed.is_empty(), "missing")
-  if planner.attempt("WITHDRAW {target}", faults, "OK withdrawn={freed.size}") {
-    @office.bookings.retain(it => not freed.has(it.0))
+    answer = model_commands.withdraw_computer(edit @office, computer)
+    planner.attempt("WITHDRAW COMPUTER {computer}", answer)
   }
 }
 
 fn Trial.assume(edit self, edit planner: Planner) {
   fixes = @dice.some_of(model.needs, 1)
-  are_used = fixes.all(fix => @office.is_used(fix))
-  if planner.attempt("ASSUME {fixes.join(" ")}", fault_if(not are_used, "missing")) {
-    for fix in fixes { planner.assumed.push_unique(fix) }
-  }
+  answer = planner.session.assume(@office, fixes)
+  planner.attempt("ASSUME {fixes.join(" ")}", answer)
 }
 
 fn Trial.retract(edit self, edit planner: Planner) {
-  fixes = @dice.some_of(model.needs + planner.assumed + planner.assumed, 1)
-  are_assumed = fixes.all(fix => planner.assumed.has(fix))
-  if planner.attempt("RETRACT {fixes.join(" ")}", fault_if(not are_assumed, "missing")) {
-    planner.assumed.retain(it => not fixes.has(it))
-  }
+  fixes = @dice.some_of(model.needs + planner.session.assumed + planner.session.assumed, 1)
+  answer = planner.session.retract(fixes)
+  planner.attempt("RETRACT {fixes.join(" ")}", answer)
 }
 
 // Most pins are near the present, where the plans are.
@@ -261,24 +233,19 @@ fn Trial.pin(edit self, edit planner: Planner) {
   computer = @dice.computer()
   near = model.weeks[@office.day / 7..].first_items(2)
   week = @dice.one_of(if @dice.below(4) == 0 { model.weeks } else { near })
-  faults = fault_if(not @office.uses.has(computer), "missing")
-    + fault_if(@office.week_of(computer) is not none, "booked")
-    + fault_if(@office.is_over(week), "past")
-  if planner.attempt("PIN {computer} {week}", faults.first_items(1)) {
-    planner.pins[computer] = week
-  }
+  answer = planner.session.pin(@office, computer, week)
+  planner.attempt("PIN {computer} {week}", answer)
 }
 
 fn Trial.unpin(edit self, edit planner: Planner) {
-  computer = @dice.one_of(planner.pins.keys() + [@dice.computer()])
-  if planner.attempt("UNPIN {computer}", fault_if(not planner.pins.has(computer), "missing")) {
-    planner.pins.swap_remove(computer)
-  }
+  computer = @dice.one_of(planner.session.pins.keys() + [@dice.computer()])
+  answer = planner.session.unpin(computer)
+  planner.attempt("UNPIN {computer}", answer)
 }
 
 fn Planner.reset(edit self) {
-  expect send(@connection, "RESET") == "OK"
-  self = Planner { connection: @connection, name: @name, has_mistyped: @has_mistyped }
+  answer = @session.reset()
+  @attempt("RESET", answer)
 }
 
 const unknown_commands: List<Text> = [
@@ -286,13 +253,13 @@ const unknown_commands: List<Text> = [
 ]
 
 fn Trial.mistype(edit self, edit planner: Planner) {
-  planner.check([(@dice.one_of(unknown_commands), "ERR unknown command")])
-  planner.has_mistyped = true
+  answer = planner.session.mistype()
+  planner.attempt(@dice.one_of(unknown_commands), answer)
 }
 
 fn Planner.send_stray_end(edit self) {
-  @check([("END", "ERR bad no load is open")])
-  @has_mistyped = false
+  answer = @session.stray_end()
+  @attempt("END", answer)
 }
 
 // Plans start near the present, so that they compete for weeks, and some start too late.
@@ -301,62 +268,26 @@ fn Trial.plan(edit self, edit planner: Planner) {
   calendar = model.weeks[first..].first_items(1 + @dice.below(4))
   max_size = 1 + @dice.below(5)
   request = "PLAN {calendar[0]} {calendar.size} {max_size}"
-  if @office.is_over(calendar[0]) {
-    expect not planner.attempt(request, ["past"])
-    return
-  }
-
   reply = send(planner.connection, request)
   rows = reply.lines()[1..].map(row => "{row}")
-  planner.draft = Draft { calendar, max_size, pins: planner.pins, rows }
-  expect reply == model_replies.listing(planner.draft.rows)
-  planner.draft.check(@office, planner.assumed)
+  expect_answer(request, reply, planner.session.plan(@office, calendar, max_size, rows))
 }
 
-// Few random drafts mix tested and assumed computers, so this often makes one, and lets it age.
-fn Trial.commit_tested(edit self, edit planner: Planner) {
-  if @dice.below(3) > 0 {
-    @record(planner, :finding(@dice.one_of(model.needs), "compatible"))
-    @record(planner, :finding(@dice.one_of(model.needs), "untested"))
-    @withdraw(planner)
-    for _ in 0..3 { @assume(edit planner) }
-    @plan(edit planner)
-    for _ in 0..@dice.below(3) { @record(planner, @dice.change()) }
-  }
-
-  @commit(edit planner, is_tested: true)
+// Few random drafts mix tested and assumed computers, so this tries to make one, and lets it age.
+fn Trial.draft_a_mixed_wave(edit self, edit planner: Planner) {
+  @record(planner, :finding(@dice.one_of(model.needs), "compatible"))
+  @record(planner, :finding(@dice.one_of(model.needs), "untested"))
+  @withdraw(planner)
+  for _ in 0..3 { @assume(edit planner) }
+  @plan(edit planner)
+  for _ in 0..@dice.below(3) { @record(planner, @dice.change()) }
 }
 
 // Chooses all of the draft, one of its weeks, or a week that may not be in it.
 fn Trial.commit(edit self, edit planner: Planner, is_tested: Bool) {
-  if planner.draft.waves().is_empty() and @dice.below(4) > 0 { @plan(edit planner) }
-  drafted_weeks: List<Text> = planner.draft.waves().map(it => it.0)
+  if planner.session.draft.waves().is_empty() and @dice.below(4) > 0 { @plan(edit planner) }
+  drafted_weeks: List<Text> = planner.session.draft.waves().map(it => it.0)
   choice = @dice.one_of(drafted_weeks + ["ALL", "ALL", @dice.one_of(model.weeks)])
-  waves = planner.draft.waves().filter(it => choice == "ALL" or it.0 == choice)
-
-  chosen: List<Text> = waves.flat_map(it => it.1)
-  held = chosen.filter(it => is_tested and not @office.blockers(@office.linked(it), []).is_empty())
-
-  var next = copy @office, faults = fault_if(waves.is_empty(), "missing")
-  faults += fault_if(held.any(it => not @office.uses.has(it)), "missing")
-  faults += fault_if(held.any(it => @office.week_of(it) is not none), "booked")
-  for (week, wave) in waves {
-    moving = wave.filter(it => not held.has(it))
-    next = next.with_wave(week, moving)
-    faults += fault_if(@office.is_over(week), "past")
-    faults += fault_if(not @office.blockers(moving, []).is_empty(), "not_ready")
-    faults += fault_if(moving.size > 0 and next.wave(week).size > planner.draft.max_size, "full")
-  }
-
-  faults += fault_if(faults.is_empty() and held == chosen, "not_ready")
-  (request, confirmation) = if is_tested {
-    ("COMMIT {choice} TESTED", "OK booked={chosen.size - held.size} held={held.size}")
-  } else {
-    ("COMMIT {choice}", "OK booked={chosen.size}")
-  }
-
-  if planner.attempt(request, faults + next.faults(), confirmation) {
-    @office = next
-    planner.draft.remove(chosen.filter(it => not held.has(it)))
-  }
+  answer = planner.session.commit(edit @office, choice, is_tested)
+  planner.attempt(if is_tested { "COMMIT {choice} TESTED" } else { "COMMIT {choice}" }, answer)
 }
