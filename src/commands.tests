@@ -1,6 +1,6 @@
 // Planners send random commands to the real server, and each reply is compared with the model.
 // This file only draws and sends them. Their rules are in model_commands.tests.
-import server/scenarios { close, day, kill, move_clock, power_loss, send_sigterm, start }
+import server/scenarios { day, kill, move_clock, power_loss, send_sigterm, start }
 import ./dice { Dice }
 import ./helpers { send, send_unanswered, sign_in, with_server }
 import ./model { Edit, Office }
@@ -113,8 +113,7 @@ type Planner {
 fn Planner.new(connection: Text, name: Text) -> Planner { Planner { connection, name } }
 
 fn Planner.reconnect(edit self) {
-  close(@connection)
-  sign_in(@connection, @name)
+  helpers.reconnect(@connection, @name)
   self = Planner(@connection, @name)
 }
 

@@ -1,6 +1,6 @@
 // Helpers for tests that run the real main on a simulated network, disk and clock.
 import time
-import server/scenarios { move_clock, write_bytes }
+import server/scenarios { close, move_clock, start, write_bytes }
 import ./main
 
 const tokens_setting = "TOKENS=ann:Secret-token-of-ann,bo:Secret-token-of-bo"
@@ -23,10 +23,27 @@ pub const readme_load: List<Text> = [
 // Runs `scenario` on Monday 2030-01-07, with the connections "ann" and "bo" signed in.
 pub fn with_server(scenario: fn()) {
   scenarios.run(main.main, settings: ["--listen", "127.0.0.1:8090", tokens_setting], () => {
-    move_clock(time.Date { year: 2030, month: 1, day: 7 }.start_of_day() - Clock.now())
+    set_date("2030-01-07")
     for planner in ["ann", "bo"] { sign_in(planner, planner) }
     scenario()
   })
+}
+
+pub fn set_date(date: Str) {
+  today = time.Date.read(date) else panic("it's a date")
+  move_clock(today.start_of_day() - Clock.now())
+}
+
+// Starts a server that has stopped, on the same disk, and gives "ann" and "bo" new sessions.
+pub fn start_again() {
+  start([])
+  for planner in ["ann", "bo"] { reconnect(planner, planner) }
+}
+
+// Ends the connection's session, and begins another.
+pub fn reconnect(connection: Str, planner: Str = "ann") {
+  close(connection)
+  sign_in(connection, planner)
 }
 
 pub fn sign_in(connection: Str, planner: Str = "ann") {
@@ -44,12 +61,18 @@ pub fn send_unanswered(connection: Str, text: Str) {
   expect not reply.is_closed()
 }
 
-// Has Ann send each of these requests, which have to succeed.
-pub fn record(edits: [Str]) {
-  for line in edits { expect send("ann", line) == "OK" }
+// Sends each of these requests, which have to succeed.
+pub fn record(edits: [Str], connection: Str = "ann") {
+  for line in edits { expect send(connection, line) == "OK" }
 }
 
+// Has Ann send these edits as one load, which has to succeed.
+pub fn record_load(edits: [Text]) { record(["LOAD\n{edits.join("\n")}\nEND"]) }
+
 // Records a computer with no needs for each word.
-pub fn record_computers(names: Str) {
-  for name in names.words() { record(["COMPUTER {name}"]) }
+pub fn record_computers(names: Str) { record_load(names.words().map(name => "COMPUTER {name}")) }
+
+// Returns words such as "pc0 pc1 pc2".
+pub fn numbered(prefix: Str, count: Size) -> Text {
+  List.filled_by(count, i => "{prefix}{i}").join(" ")
 }

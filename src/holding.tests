@@ -1,6 +1,6 @@
 // The owner's cases for COMMIT TESTED, which go on from those for freezes and pins.
-import server/scenarios { close, send_sigterm, start }
-import ./helpers { record, send, sign_in, with_server }
+import server/scenarios { send_sigterm }
+import ./helpers { reconnect, record, send, start_again, with_server }
 import ./model_replies { listing }
 import ./steering
 
@@ -10,8 +10,7 @@ test "a planner commits the tested part of a wave, and the rest later" with scen
 
 pub fn run_cases() {
   steering.run_cases()
-  close("bo")
-  sign_in("bo", "bo")
+  reconnect("bo", "bo")
 
   commit_part_of_a_wave()
   make_mistakes()
@@ -65,38 +64,42 @@ fn make_mistakes() {
 }
 
 fn freeze_a_tested_computer() {
-  record_as_bo(["FREEZE stock 2035-02-12 2035-02-12 post1"])
+  record(["FREEZE stock 2035-02-12 2035-02-12 post1"], "bo")
   expect send("ann", "COMMIT ALL TESTED").starts_with("ERR frozen ")
   expect_first_part_booked()
 }
 
 fn freeze_a_held_computer() {
-  record_as_bo([
-    "FREEZE stock 2035-02-12 2035-02-12 till2",
-    "FINDING app:gis compatible",
-    "COMPUTER post1 app:mail device:franker",
-  ])
+  record(
+    [
+      "FREEZE stock 2035-02-12 2035-02-12 till2",
+      "FINDING app:gis compatible",
+      "COMPUTER post1 app:mail device:franker",
+    ],
+    "bo",
+  )
   expect send("ann", "COMMIT ALL TESTED") == "OK booked=1 held=3"
   expect send("ann", "DRAFT") == listing([second_wave, left_out])
 }
 
 fn commit_the_rest() {
-  record_as_bo(["FINDING app:cad compatible"])
+  record(["FINDING app:cad compatible"], "bo")
   expect send("ann", "COMMIT 2035-02-12 TESTED") == "OK booked=1 held=2"
-  record_as_bo([
-    "FINDING device:reader compatible",
-    "FINDING device:franker compatible",
-    "REMOVE FREEZE stock",
-  ])
+  record(
+    [
+      "FINDING device:reader compatible",
+      "FINDING device:franker compatible",
+      "REMOVE FREEZE stock",
+    ],
+    "bo",
+  )
   expect send("ann", "COMMIT ALL") == "OK booked=2"
   expect send("ann", "DRAFT") == listing([left_out])
 }
 
 fn restart() {
   send_sigterm()
-  start([])
-  close("ann")
-  sign_in("ann")
+  start_again()
   expect send("ann", "WAVES") == listing([
     past_wave,
     "week=2035-02-05 computers=desk2,maps1,till1 at_risk=",
@@ -107,8 +110,4 @@ fn restart() {
   expect send("ann", "PLAN 2035-02-05 3 3")
     == listing(["week=2035-02-19 basis=tested computers=post2"])
   expect send("ann", "commit all tested") == "OK booked=1 held=0"
-}
-
-fn record_as_bo(edits: [Str]) {
-  for line in edits { expect send("bo", line) == "OK" }
 }

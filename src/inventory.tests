@@ -1,5 +1,5 @@
 import server/scenarios
-import ./helpers { record, send, with_server }
+import ./helpers { numbered, record, record_computers, record_load, send, with_server }
 import ./rejection { Rejection }
 
 const today = time.Date { year: 2030, month: 1, day: 7 }
@@ -100,15 +100,14 @@ test "what was recorded can be listed" with scenarios {
 test "a name, a computer and a counter may be as large as their limits, and no larger"
     with scenarios {
   with_server(() => {
-    needs = List.filled_by(250, i => "app:a{i}").join(" ")
-    desks = List.filled_by(200, i => "pc{i}")
+    (needs, desks) = (numbered("app:a", 250), numbered("pc", 200))
     long_name = "x".repeat(64)
-    record(["LOAD\nCOMPUTER {desks.join("\nCOMPUTER ")}\nEND"])
-    record(["COMPUTER {long_name} {needs}", "COUNTER front 1 {desks.join(" ")}"])
+    record_computers(desks)
+    record(["COMPUTER {long_name} {needs}", "COUNTER front 1 {desks}"])
 
     expect send("ann", "COMPUTER {long_name}x").starts_with("ERR bad ")
     expect send("ann", "COMPUTER a {needs} app:extra").starts_with("ERR limit ")
-    expect send("ann", "COUNTER front 1 {desks.join(" ")} {long_name}").starts_with("ERR limit ")
+    expect send("ann", "COUNTER front 1 {desks} {long_name}").starts_with("ERR limit ")
   })
 }
 
@@ -120,7 +119,7 @@ test "a computer can be removed once no freeze names it" with scenarios {
     expect send("bo", "REMOVE COMPUTER a") == "ERR in_use a is named by freeze audit"
 
     record(["FREEZE audit 2020-01-06 2020-01-06 b", "REMOVE COMPUTER a"])
-    record(["LOAD\nREMOVE FREEZE audit\nREMOVE COMPUTER b\nEND"])
+    record_load(["REMOVE FREEZE audit", "REMOVE COMPUTER b"])
     expect send("bo", "LIST FREEZES") == "OK 1\nall"
   })
 }
@@ -129,7 +128,9 @@ test "at either quota, a freeze can be replaced but not added" with scenarios {
   with_server(() => {
     period = "2030-01-07 2030-01-14"
     freezes = List.filled_by(1_000, i => "FREEZE f{i} {period} {if i < 20 { "a" } else { "" }}")
-    record(["COMPUTER a", "LOAD\n{freezes.join("\n")}\nEND", "FREEZE f0 2030-01-07 2030-01-21 a"])
+    record(["COMPUTER a"])
+    record_load(freezes)
+    record(["FREEZE f0 2030-01-07 2030-01-21 a"])
 
     expect send("ann", "FREEZE extra {period}") == "ERR limit at most 1000 freezes"
     expect send("ann", "FREEZE f20 {period} a")

@@ -1,6 +1,8 @@
 // Connections, sign-in and restarts.
-import server/scenarios { close, power_loss, set_disk_fault, start, wait, write_bytes }
-import ./helpers { record, record_computers, send, send_unanswered, sign_in, with_server }
+import server/scenarios { close, power_loss, set_disk_fault, wait, write_bytes }
+import ./helpers {
+  record, record_computers, send, send_unanswered, sign_in, start_again, with_server,
+}
 
 with scenarios
 
@@ -8,9 +10,8 @@ test "a recorded computer survives a power failure" {
   with_server(() => {
     expect send("ann", "COMPUTER PC1 device:scanner app:Tax app:tax") == "OK"
     power_loss()
-    start([])
-    sign_in("after")
-    expect send("after", "show computer pc1")
+    start_again()
+    expect send("ann", "show computer pc1")
       == "OK week= groups= counter= untested=app:tax,device:scanner incompatible= compatible="
   })
 }

@@ -1,6 +1,6 @@
 import server/scenarios
 import ./dice { Dice }
-import ./helpers { record, record_computers, send, with_server }
+import ./helpers { numbered, record, record_computers, send, with_server }
 import ./model
 
 with scenarios
@@ -76,8 +76,8 @@ test "a computer whose only unfrozen week is full has no room" {
 
 test "a department that's frozen late in a plan gets the early weeks" {
   with_server(() => {
-    _ = record_department("hr", 300)
-    tax = record_department("tax", 100)
+    (hr, tax) = (numbered("hr", 300), numbered("tax", 100))
+    record_computers("{hr} {tax}")
     record(["FREEZE returns 2035-02-12 2035-03-19 {tax}"])
     draft = send("ann", "PLAN 2035-01-01 12 50")
     expect draft.count("left_out=") == 0
@@ -101,13 +101,6 @@ test "lone computers that can all move before their freezes are all placed" (see
     expect send("ann", "PLAN {model.weeks[0]} {week_count} {max_size}").count("left_out=") == 0
     expect send("ann", "COMMIT ALL") == "OK booked={week_count * max_size}"
   })
-}
-
-// Records lone computers with no needs, and returns their names as words.
-fn record_department(prefix: Str, count: Size) -> Text {
-  names = List.filled_by(count, i => "{prefix}{i}")
-  record(["LOAD\nCOMPUTER {names.join("\nCOMPUTER ")}\nEND"])
-  names.join(" ")
 }
 
 test "a pinned group is left out for the first reason that applies, until none does" {

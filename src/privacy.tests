@@ -2,7 +2,7 @@
 // drafts waves, and every other session has to be sent just the same bytes.
 import server/scenarios
 import ./dice { Dice }
-import ./helpers { send, sign_in, with_server }
+import ./helpers { reconnect, send, sign_in, start_again, with_server }
 import ./model
 
 test "no reply depends on another session's assumptions, pins or draft" (seed: u64) with scenarios {
@@ -30,13 +30,12 @@ fn overheard(seed: u64, has_secrets: Bool) -> List<(Text, Text)> {
     }
 
     // Nor may they be left behind for her next session, or on the disk.
-    scenarios.close("ann")
+    reconnect("ann")
     if dice.below(2) == 0 {
       scenarios.send_sigterm()
-      scenarios.start([])
+      start_again()
     }
 
-    sign_in("ann")
     for request in every_query() { exchanges.push((request, send("ann", request))) }
   })
 

@@ -1,7 +1,6 @@
 // The owner's cases for freezes and pins, which run in order on one server.
-import time
-import server/scenarios { close, move_clock, send_sigterm, start }
-import ./helpers { readme_load, record, send, sign_in, with_server }
+import server/scenarios { send_sigterm }
+import ./helpers { readme_load, record, send, set_date, start_again, with_server }
 import ./model_replies { listing }
 
 test "planners steer the calendar with freezes and pins" with scenarios { with_server(run_cases) }
@@ -120,9 +119,7 @@ fn freeze_around_waves() {
 
 fn restart() {
   send_sigterm()
-  start([])
-  close("ann")
-  sign_in("ann")
+  start_again()
   expect send("ann", "LIST FREEZES") == listing(["audit", "holidays", "vote"])
   expect send("ann", "SHOW FREEZE vote")
     == "OK first=2035-01-08 last=2035-01-08 computers=desk1,maps1"
@@ -138,9 +135,9 @@ fn restart() {
 }
 
 fn freeze_a_week_that_ends() {
-  move_clock(time.Date { year: 2035, month: 1, day: 21 }.start_of_day() - Clock.now())
+  set_date("2035-01-21")
   expect send("ann", "FREEZE late 2035-01-15 2035-01-29").starts_with("ERR frozen ")
-  move_clock(scenarios.day)
+  set_date("2035-01-22")
   record(["FREEZE late 2035-01-15 2035-01-29"])
   expect send("ann", "WAVES") == listing(["week=2035-01-15 computers=desk1 at_risk="])
 }

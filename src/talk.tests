@@ -1,8 +1,8 @@
 // How long a connection may take over what it sends, and how soon it's answered.
-import server/scenarios {
-  close, kill, send_sigterm, set_disk_fault, start, wait, write_bytes, write_bytes_until,
+import server/scenarios { kill, send_sigterm, set_disk_fault, wait, write_bytes, write_bytes_until }
+import ./helpers {
+  readme_load, reconnect, record, record_computers, send, send_unanswered, start_again, with_server,
 }
-import ./helpers { readme_load, record, send, send_unanswered, with_server }
 
 with scenarios
 
@@ -60,8 +60,7 @@ test "loads can be typed by hand, and only those that reach END are kept" {
     type_lines(["LOAD", "COMPUTER hr7"])
     wait(2h + 1m)
     expect is_closed("ann")
-    close("ann")
-    helpers.sign_in("ann")
+    reconnect("ann")
     expect send("ann", "SHOW COMPUTER hr7") == "ERR missing no computer hr7"
 
     // So does stopping the server.
@@ -69,9 +68,7 @@ test "loads can be typed by hand, and only those that reach END are kept" {
     told_at = Clock.monotonic()
     send_sigterm()
     expect Clock.monotonic() - told_at < 5s
-    start([])
-    close("ann")
-    helpers.sign_in("ann")
+    start_again()
     expect listed_computers() == kept
   })
 }
@@ -111,8 +108,7 @@ test "a silent connection is closed when README.md says, with no reply" {
 
 test "a planner who doesn't read a reply is cut off after a minute, and holds nobody up" {
   with_server(() => {
-    computers = List.filled_by(2_000, i => "COMPUTER {i.zero_pad(64)}")
-    record(["LOAD\n{computers.join("\n")}\nEND"])
+    record_computers(List.filled_by(2_000, i => i.zero_pad(64)).join(" "))
 
     // The slow write lets Ann stop listening before the long reply begins.
     set_disk_fault(:slow(1s))
@@ -133,9 +129,8 @@ test "a stopping server confirms a load that has ended, and drops one that's ope
     expect write_bytes("bo", "", 1s).bytes() == "OK\n"
 
     set_disk_fault(:ok)
-    start([])
-    helpers.sign_in("after")
-    expect listed_computers("after") == "ended"
+    start_again()
+    expect listed_computers() == "ended"
   })
 }
 
@@ -198,8 +193,7 @@ test "a planner's pace never changes a reply, or what others see" (steps: [(Paus
       expect not reply.is_closed()
       expect reply.bytes().utf8_lossy().words().first() == answer
 
-      close("bo")
-      helpers.sign_in("bo", "bo")
+      reconnect("bo", "bo")
       expect listed_computers("bo") == expected.saved.sorted().join(" ")
     }
 

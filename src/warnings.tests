@@ -1,15 +1,14 @@
 // The owner's cases for warnings, the packing order and mistyped lines, which go on from those for
 // COMMIT TESTED.
-import server/scenarios { close, write_bytes }
-import ./helpers { record, record_computers, send, sign_in, with_server }
+import server/scenarios { write_bytes }
+import ./helpers { reconnect, record, record_computers, send, with_server }
 import ./holding
 import ./model_replies { listing }
 
 test "planners are warned of bad news, and their mistakes cost nothing" with scenarios {
   with_server(() => {
     holding.run_cases()
-    close("bo")
-    sign_in("bo", "bo")
+    reconnect("bo", "bo")
 
     misspell_needs()
     put_desks_at_risk()
