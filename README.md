@@ -166,7 +166,7 @@ The rest is only tested: parsing and the wording of replies, the `unused` warnin
 - src/privacy.tests plays a random story with and without one session's assumptions, pins, drafts and refused commits. The other sessions have to be sent the same replies.
 - Other tests simulate races, crashes and disk failures, and test/run.stet migrates 20,000 computers on the built server.
 - test/crowd.stet lets in planners until the built server is `busy`, and has them all send the largest requests at once under a memory limit.
-- test/steering.stet times PLAN and both forms of COMMIT on the built server, at the limits on computers, freezes and pins.
-- test/warnings.stet has the built server warn of 10,000 unused needs and 10,000 counters, and refuse a large load that holds another.
+- test/largest_plans.stet times PLAN and both forms of COMMIT on the built server, at the limits on computers, freezes and pins.
+- test/longest_warnings.stet has the built server warn of 10,000 unused needs and 10,000 counters, and refuse a large load that holds another.
 
 The time limits on computing and a full server are the listener library's defaults, and have no tests here.

@@ -1,11 +1,9 @@
 // Fills the built program with planners, under a limit on its memory. Those that it lets in have to
 // be able to work all at once, and the next is told that it's busy.
-import exec
 import net
-import settings
 import tasks
 import server/listener
-import ./planner { expect_reply, expect_rows, load, name, send_each, start_server, token }
+import ./planner { expect_reply, expect_rows, load, name, send_each, token, with_server }
 
 const computer_count = 20_000
 const need_count = 50_000
@@ -14,15 +12,16 @@ const needs_per_computer = 20  // So the inventory takes nearly a quarter of the
 type Planner { socket: net.Conn, client: listener.Connection }
 
 fn main() {
-  port = settings.port("PORT") else panic("PORT isn't set")
-  server = start_server(port, [exec.EnvVar { name: "STET_MEMORY", value: "256M" }])
+  with_server(port => fill_with_planners(port), memory: "256M")
+}
+
+fn fill_with_planners(port: net.Port) {
   var planners = List<Planner>()
   while sign_in(port) is some(admitted) { planners.push(admitted) }
   if planners.size < 2 { panic("the server has no room for two planners") }
 
   load_office(edit planners[0].client)
   tasks.each(edit planners, (_, it) => work(edit it.client))
-  if exec.stop(server, :term, 10s) is not :exited(0) { panic("the server didn't stop cleanly") }
 }
 
 // Returns none if the server is full.

@@ -1,6 +1,7 @@
 // Helpers for the scripts, which start the built program and talk to it as a planner.
 import exec
 import net
+import settings
 import time
 import server/listener
 
@@ -9,14 +10,34 @@ pub const token: Literal = "a-token-for-this-test"
 // Names are as long as they can be.
 pub fn name(number: Int) -> Text { number.zero_pad(64) }
 
-pub fn start_server(port: net.Port, settings: [exec.EnvVar] = []) -> exec.Child {
+// Runs `work` with the server's port, and then has the server stop cleanly.
+pub fn with_server<E>(work: fn(net.Port) fails E, memory: Literal? = none) {
+  (server, port) = start_server(memory)
+  work(port)
+  if exec.stop(server, :term, 10s) is not :exited(0) { panic("the server didn't stop cleanly") }
+}
+
+// The same, but the server is killed.
+pub fn with_server_killed_after<E>(work: fn(net.Port) fails E) {
+  (server, port) = start_server(none)
+  work(port)
+  _ = exec.stop(server, :kill, 10s)
+}
+
+// PROGRAM is the built program's path, and PORT is a free port.
+fn start_server(memory: Literal?) -> (exec.Child, net.Port) {
   program = Env.get("PROGRAM") else panic("PROGRAM isn't set")
+  port = settings.port("PORT") else panic("PORT isn't set")
   command = exec.any_program(program, ["--listen", "127.0.0.1:{port}"])
-  tokens = exec.EnvVar { name: "TOKENS", value: "ann:{token}" }
-  start = exec.Start { output: :pipe, settings: settings + [tokens] }
+  var variables: List<exec.EnvVar> = [exec.EnvVar { name: "TOKENS", value: "ann:{token}" }]
+  if memory is some(size) {
+    variables.push(exec.EnvVar { name: "STET_MEMORY", value: "{size}" })
+  }
+
+  start = exec.Start { output: :pipe, settings: variables }
   :started(server) = exec.start(command, start) else panic("the server didn't start")
   if Exec.stream(server, :output)?.next() is none { panic("the server didn't start") }
-  server
+  (server, port)
 }
 
 pub fn with_session(port: net.Port, work: fn(edit listener.Connection) fails listener.EndReason) {

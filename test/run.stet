@@ -1,29 +1,25 @@
 // Migrates the most computers that the server allows, on the built program, and kills it at the end
-// to see that the waves were saved. Then it fills the other quotas. PROGRAM is its path, and PORT
-// is a free port.
-import exec
-import settings
+// to see that the waves were saved. Then it fills the other quotas.
 import server/listener
-import ./planner { expect_reply, expect_rows, load, start_server, with_session }
+import ./planner {
+  expect_reply, expect_rows, load, with_server, with_server_killed_after, with_session,
+}
 
 const computer_count = 20_000
 const app_count = 500
 
 fn main() {
-  port = settings.port("PORT") else panic("PORT isn't set")
-  server = start_server(port)
-  with_session(port, client => {
+  with_server_killed_after(port => with_session(port, client => {
     load_office(edit client)
     migrate(edit client)
-  })
+  }))
 
-  _ = exec.stop(server, :kill, 10s)
-  restarted = start_server(port)
-  with_session(port, client => expect_rows(edit client, "WAVES", 40))
-  with_session(port, client => fill_quotas(edit client))
-  with_session(port, client => send_longest_line(edit client))
-  with_session(port, client => send_largest_load(edit client))
-  if exec.stop(restarted, :term, 10s) is not :exited(0) { panic("the server didn't stop cleanly") }
+  with_server(port => {
+    with_session(port, client => expect_rows(edit client, "WAVES", 40))
+    with_session(port, client => fill_quotas(edit client))
+    with_session(port, client => send_longest_line(edit client))
+    with_session(port, client => send_largest_load(edit client))
+  })
 }
 
 // Each computer has 20 applications and is in a group of five. A counter can spare one desk.

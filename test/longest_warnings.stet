@@ -1,24 +1,21 @@
 // Has the built program give its longest warnings, and refuse a large load that holds another.
-import exec
-import settings
 import server/listener
 import ./planner {
-  expect_in_time, expect_reply, expect_rows, load, name, start_server, week, with_session,
+  expect_in_time, expect_reply, expect_rows, load, name, week, with_server, with_session,
 }
 
 const computer_count = 20_000
 
 fn main() {
-  port = settings.port("PORT") else panic("PORT isn't set")
-  server = start_server(port)
-  with_session(port, client => {
-    misspell_every_need(edit client)
-    put_every_desk_at_risk(edit client)
-    nest_loads(edit client)
-  })
+  with_server(port => {
+    with_session(port, client => {
+      misspell_every_need(edit client)
+      put_every_desk_at_risk(edit client)
+      nest_loads(edit client)
+    })
 
-  with_session(port, client => expect_rows(edit client, "LIST COUNTERS", computer_count / 2))
-  if exec.stop(server, :term, 10s) is not :exited(0) { panic("the server didn't stop cleanly") }
+    with_session(port, client => expect_rows(edit client, "LIST COUNTERS", computer_count / 2))
+  })
 }
 
 fn misspell_every_need(edit client: listener.Connection) {

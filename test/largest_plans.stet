@@ -1,28 +1,21 @@
 // Plans and commits on the built program, with as many computers, freezes and pins as it allows.
-import exec
-import settings
 import server/listener
 import ./planner {
-  expect_in_time, expect_reply, expect_rows, load, name, send_each, start_server, week,
-  with_session,
+  expect_in_time, expect_reply, expect_rows, load, name, send_each, week, with_server, with_session,
 }
 
 const computer_count = 20_000
 const week_count = 520
 
 fn main() {
-  port = settings.port("PORT") else panic("PORT isn't set")
-  server = start_server(port)
-  with_session(port, client => {
+  with_server(port => with_session(port, client => {
     load_office(edit client)
     plan_unpinned(edit client)
     pin_everything(edit client)
     plan_and_commit(edit client)
     commit_tested_part(edit client)
     hold_a_long_chain(edit client)
-  })
-
-  if exec.stop(server, :term, 10s) is not :exited(0) { panic("the server didn't stop cleanly") }
+  }))
 }
 
 // There are 50 departments of 400 computers. Each has a freeze for each of the last 20 weeks.
