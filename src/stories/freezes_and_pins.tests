@@ -1,24 +1,25 @@
-// The owner's cases for freezes and pins, which run in order on one server.
+// Ann and Bo plan an office's first waves around freezes and pins, and restart the server midway.
 import server/scenarios { send_sigterm }
-import ./helpers { readme_load, record, send, set_date, start_again, with_server }
-import ./model_replies { listing }
+import ../helpers { record, send, set_date, start_again, with_server }
+import ../model_replies { listing }
+import ./office
 
-test "planners steer the calendar with freezes and pins" with scenarios { with_server(run_cases) }
-
-pub fn run_cases() {
-  plan_around_freezes()
-  make_mistakes()
-  pin_privately()
-  pin_in_vain()
-  commit_around_a_new_freeze()
-  freeze_around_waves()
-  restart()
-  freeze_a_week_that_ends()
+test "planners steer the calendar with freezes and pins" with scenarios {
+  with_server(() => {
+    office.set_up_inventory()
+    plan_around_freezes()
+    make_mistakes()
+    pin_privately()
+    pin_in_vain()
+    commit_around_a_new_freeze()
+    freeze_around_waves()
+    restart()
+    freeze_a_week_that_ends()
+  })
 }
 
 fn plan_around_freezes() {
   record([
-    "{readme_load.join("\n")}\nEND",
     "FREEZE holidays 2034-12-25 2035-01-01",
     "FREEZE audit 2035-01-08 2035-01-15 tax2",
     "COMPUTER hr1",

@@ -1,23 +1,19 @@
-// The owner's cases for COMMIT TESTED, which go on from those for freezes and pins.
+// Ann books a draft piece by piece with COMMIT TESTED, while Bo records findings and freezes.
 import server/scenarios { send_sigterm }
-import ./helpers { reconnect, record, send, start_again, with_server }
-import ./model_replies { listing }
-import ./steering
+import ../helpers { record, send, start_again, with_server }
+import ../model_replies { listing }
+import ./office
 
 test "a planner commits the tested part of a wave, and the rest later" with scenarios {
-  with_server(run_cases)
-}
-
-pub fn run_cases() {
-  steering.run_cases()
-  reconnect("bo", "bo")
-
-  commit_part_of_a_wave()
-  make_mistakes()
-  freeze_a_tested_computer()
-  freeze_a_held_computer()
-  commit_the_rest()
-  restart()
+  with_server(() => {
+    office.set_up_one_wave()
+    commit_part_of_a_wave()
+    make_mistakes()
+    freeze_a_tested_computer()
+    freeze_a_held_computer()
+    commit_the_rest()
+    restart()
+  })
 }
 
 const past_wave: Text = "week=2035-01-15 computers=desk1 at_risk="
@@ -26,7 +22,6 @@ const left_out: Text = "left_out=not_ready groups= computers=old1"
 
 fn commit_part_of_a_wave() {
   record([
-    "RESET",
     "COMPUTER cad1 app:cad",
     "COMPUTER old1 app:levy",
     "COMPUTER post1 app:mail",
