@@ -13,6 +13,19 @@ test "planners are warned of what bad news means" with scenarios {
   })
 }
 
+test "a load warns of an unused need, even if a later line finds it compatible" with scenarios {
+  with_server(() => {
+    office.set_up_five_waves()
+    take_back_bad_news()
+  })
+}
+
+fn take_back_bad_news() {
+  expect send("ann", "LOAD\nFINDING app:ink untested\nFINDING app:ink compatible\nEND")
+    == "OK unused=app:ink"
+  expect send("ann", "LOAD\nEND") == "OK"
+}
+
 fn misspell_needs() {
   expect send("ann", "FINDING app:cadd incompatible") == "OK unused=app:cadd"
   record(["FINDING app:later compatible"])

@@ -13,6 +13,15 @@ test "a mistyped command keeps the session, and no line of a broken load is run"
   })
 }
 
+test "an unknown command stops later edits, but an unknown line in a load doesn't" with scenarios {
+  with_server(() => {
+    office.set_up_five_waves()
+    record(["GROUP lab p2 q2", "GROUP row r1 r2"])
+    reset_after_a_mistake()
+    mistype_an_inner_load()
+  })
+}
+
 fn mistype_a_query() {
   record(["COMPUTER q2 app:new", "ASSUME app:new"])
   draft = send("ann", "PLAN 2035-03-05 2 2")
@@ -45,6 +54,25 @@ fn nest_loads() {
   expect reply.is_closed()
   expect send("bo", "LIST GROUPS") == listing(["pair", "tax"])
   expect send("bo", "SHOW COMPUTER s1") == "ERR missing no computer s1"
+}
+
+fn reset_after_a_mistake() {
+  expect send("ann", "LOAD now") == "ERR unknown command"
+  record(["RESET"])
+  expect send("ann", "COMPUTER r5")
+    == "ERR bad an unknown command may have been a LOAD, so send END first"
+  expect send("ann", "WITHDRAW COMPUTER post2") == "OK withdrawn=1"
+  expect send("ann", "END") == "ERR bad no load is open"
+  record(["COMPUTER r5"])
+}
+
+fn mistype_an_inner_load() {
+  expect send("ann", "LOAD\nLAOD\nEND\nREMOVE GROUP lab\nEND") == """
+    ERR bad line 1: a load holds only edits to the inventory
+    OK
+    ERR bad no load is open
+    """
+  expect send("ann", "LIST GROUPS") == listing(["pair", "row", "tax"])
 }
 
 // Has Ann send lines all at once. Every reply has to be a refusal, and this returns their reasons.

@@ -59,6 +59,14 @@ pub fn set_up_new_computers() {
   record(["FREEZE busy 2035-03-12 2035-03-12 q1 q2"])
 }
 
+// Two of those have been booked, one has an untested need, and three more are waiting.
+pub fn set_up_five_waves() {
+  set_up_new_computers()
+  record(["COMPUTER q2 app:new"])
+  book("2035-03-05", "p1 q1")
+  record_computers("r1 r2 r3")
+}
+
 // Commits a wave of just these computers, and leaves Ann's session empty.
 fn book(week: Str, computers: Str) {
   count = computers.words().count()
