@@ -1,17 +1,36 @@
 # Desktop migration wave drafts
 
-A TCP server for planning an office's move to a new desktop system. Planners load the computers, the compatibility findings, the groups that must move together and the public counters. Each connection is a private session, in which a planner can assume fixes, see what they'd unblock, and draft weekly waves. Freezes keep computers out of some weeks, and pins give them an agreed one. A wave commits only on real findings, either whole or just its tested part.
+This server helps an office plan its move to a new desktop system. It works out which computers can move together and which application fixes would unblock the most, and it packs them into weekly waves that keep every public counter staffed. Each planner tries out ideas in a private session, and only what has really been tested can be committed.
+
+## Terms
+
+The *inventory* is shared and saved. It has these parts:
+
+- A *computer* has *needs*. Each is an application, `app:NAME`, or a peripheral, `device:NAME`.
+- A *finding* says whether a need is `compatible` with the new system, `incompatible` or `untested`. Every need starts as untested.
+- A *group* is some computers that must move together, because they share files.
+- A *counter* serves the public, and requires some number of its *desks* to be working. A desk is a computer, and is out of service for the whole week in which it moves.
+- A *freeze* keeps some computers, or all of them, from moving in certain weeks.
+
+Planning uses these terms:
+
+- A *unit* is what moves as one. It's a group together with every group that overlaps it, directly or through others, or else a lone computer.
+- A unit is *tested* if all its needs have been found compatible, or it has none. It's *ready* if it's tested, or would be with the fixes that the planner has *assumed*. A reply gives the `basis` as `tested` or `assumed`.
+- A *week* goes by the date of its Monday, and is *over* once its Sunday ends, in UTC.
+- A *wave* is the computers that move in one week.
+- A *draft* is a planner's private plan of waves, and a *pin* asks for one computer to be drafted in a certain week.
+- A computer is *booked* once it's in a committed wave. Committed waves are shared and saved.
+- A computer is *held* if a commit books the tested part of its wave, and leaves it in the draft because its unit isn't tested.
+- A booked computer is *at risk* if one of its needs isn't compatible now, because a finding was reversed or it gained a need.
 
 ## Running it
+
+Build the server and start it:
 
     stet build
     TOKENS=ann:replace-with-a-random-token tmp/main --listen 127.0.0.1:7000 --data data
 
-TOKENS lists the planners, as `name:token,name:token`. Every planner may use every command. The connection isn't encrypted, so keep it on a trusted network or in a tunnel. Wrong guesses from there aren't limited, so make each token from at least 16 random bytes, as `openssl rand -hex 16` does. A token can't contain a space.
-
-The server takes ten connections for each GiB of memory, and tells the next that it's `busy`. It goes by `STET_MEMORY`, as in `STET_MEMORY=2G`, or else by the container or the machine. Give it four times what the inventory takes. With less, planners who send large requests at once may be cut off with no reply.
-
-Connect with a client such as `nc 127.0.0.1 7000`, and type what follows each `>`:
+From another terminal, connect with a client such as `nc 127.0.0.1 7000`, and type what follows each `>`. This example loads a small office, finds the most useful fix, drafts three waves and commits the two that are tested.
 
     > LOGIN replace-with-a-random-token
     OK ann
@@ -55,42 +74,82 @@ Connect with a client such as `nc 127.0.0.1 7000`, and type what follows each `>
     OK 1
     week=2035-01-15 basis=assumed computers=tax1,tax2
 
-## The protocol
+### Tokens and memory
 
-A request is a line of words, and the first has to be `LOGIN token`. Case matters only in the token. A name is made of `a-z 0-9 - _ . +`. A *need* is an application, `app:NAME`, or a peripheral, `device:NAME`. A week is the date of its Monday. A *unit* is a lone computer, or all that must move together.
+`TOKENS` lists the planners, as `name:token,name:token`. Every planner may use every command. The connection isn't encrypted, so keep it on a trusted network or in a tunnel. Wrong guesses from there aren't limited, so make each token from at least 16 random bytes, as `openssl rand -hex 16` does. A token can't contain a space.
+
+The server takes ten connections for each GiB of memory, and tells the next that it's `busy`. It goes by `STET_MEMORY`, as in `STET_MEMORY=2G`, or else by the container or the machine. Give it four times what the inventory takes. With less, planners who send large requests at once may be cut off with no reply.
+
+### Copying or moving the saved data
+
+The inventory and the committed waves are all in the folder that `--data` names. To back it up or move it:
+
+1. Note what `LIST COMPUTERS` and `WAVES` say.
+2. Stop the server with SIGTERM, which `kill` sends, and wait until it has exited. If it crashed or was killed outright, start it and then stop it this way. Never copy, move or replace the folder while the server is running.
+3. Copy the whole folder to a new place, and check that the copy is complete:
+
+       cp -a data data-copy && diff -r data data-copy && sync
+
+4. To use the copy, start the server with `--data data-copy`. Set `DATA_THERE=1` too, so that a wrong path is refused and doesn't give you an empty server.
+5. Keep the original until the two listings match what you noted.
+
+**A copy that was cut short may open with confirmed writes missing.** After a clean stop, the server notices a shortened journal and refuses to start, provided that the folder's other files were copied. After a crash it can't tell, so it starts without the writes that were cut off, and logs only the bytes that it removed.
+
+## The commands
+
+A request is a line of words, and the first has to be `LOGIN token`. Case matters only in the token. A name is made of `a-z 0-9 - _ . +`.
 
 The reply is `OK …` or `ERR reason detail`, and a listing is `OK n` followed by n rows. A client may send several requests at once, and each is answered before the next is begun.
 
-| The inventory, which is shared and saved | |
+### The inventory
+
+| Command | What it does |
 |-|-|
 | `COMPUTER name [need...]` | Adds or replaces a computer. |
-| `FINDING need compatible\|incompatible\|untested` | Records a test's result. A need starts as untested. An `incompatible` or `untested` finding for a need that no computer has is recorded too, but may be misspelled, so its reply is `OK unused=need`. A load's reply lists all such needs among its lines, sorted and once each, going by the computers as they are after the load. |
-| `GROUP name computer...` | Adds or replaces a group. Groups that overlap move as one. |
+| `FINDING need compatible\|incompatible\|untested` | Records a test's result. |
+| `GROUP name computer...` | Adds or replaces a group. |
 | `COUNTER name required computer...` | Adds or replaces a counter, which needs `required` of these desks working. |
-| `FREEZE name first-week last-week [computer...]` | Adds or replaces a freeze. Those computers can't move in those weeks, both ends included. With none named it covers every computer, even those added later. It's refused as `frozen` if a committed wave whose week isn't over would break it. |
+| `FREEZE name first-week last-week [computer...]` | Adds or replaces a freeze, which includes both of those weeks. |
 | `REMOVE COMPUTER\|GROUP\|COUNTER\|FREEZE name` | Removes one. |
-| `LOAD`, lines of the above, `END` | At `END`, applies all of the lines or none, with one reply. Until then nobody sees the load or waits for it, and if `END` never comes, nothing changes. A `LOAD` line inside a load gets `ERR bad` at once and closes the connection, so neither that load nor anything after it runs. |
+| `LOAD`, lines of the above, `END` | Applies all of the lines or none, with one reply. |
 | `SHOW COMPUTER\|GROUP\|COUNTER\|FREEZE name` | Describes one. |
 | `LIST COMPUTERS\|GROUPS\|COUNTERS\|FINDINGS\|FREEZES` | Lists them. |
 
-| The session, which is private and ends with the connection | |
+The first six commands are *edits*. An edit is refused if it would divide a group between waves or, in a week that isn't over, leave a counter short or freeze a booked computer. A freeze that names no computer covers them all, even those added later.
+
+An `incompatible` or `untested` finding for a need that no computer has may be misspelled. It's recorded, but the reply is `OK unused=need`. A load's reply lists all such needs among its lines, sorted and once each, going by the computers as they are after the load.
+
+A load is applied at its `END`. Until then nobody sees it or waits for it, and if `END` never comes, nothing changes.
+
+### The session
+
+Each connection is one session. Its assumed fixes, pins and draft are private, and end with the connection.
+
+| Command | What it does |
 |-|-|
 | `ASSUME need...`, `RETRACT need...`, `ASSUMED` | Adds, removes or lists assumed fixes. |
-| `PIN computer week`, `UNPIN computer`, `PINS` | Sets, removes or lists pins. PLAN gives a pinned computer's whole unit that week, or leaves it out. A pin overrides no other rule, and is ignored while its computer is booked or removed. |
-| `READY [NEW]` | Lists the ready groups and lone computers that are in no wave. With `NEW`, just those that the assumed fixes made ready. |
-| `BLOCKERS [count]` | Ranks the remaining blockers. `alone` is how many computers that one fix would make ready, and `total` also counts those that have other blockers. |
-| `PLAN first-week weeks computers-per-week` | Packs what's ready into a new draft, around the freezes and what's already committed. Pinned units are placed first. Frozen weeks count among the plan's weeks. |
-| `DRAFT` | Lists what's still uncommitted of the draft. A wave keeps the `basis` that PLAN gave it. |
+| `PIN computer week`, `UNPIN computer`, `PINS` | Sets, removes or lists pins. |
+| `READY` | Lists the ready units that aren't booked. |
+| `READY NEW` | Lists just those that wouldn't be ready without the assumed fixes. |
+| `BLOCKERS [count]` | Ranks the needs that still keep units from being ready. |
+| `PLAN first-week weeks computers-per-week` | Packs the ready units into a new draft. |
+| `DRAFT` | Lists what's still uncommitted of the draft. |
 | `RESET` | Forgets the assumed fixes, the pins and the draft. |
 
-| The committed waves, which are shared and saved | |
-|-|-|
-| `COMMIT week\|ALL` | Commits one wave of the draft, or all of them or none, checked against the inventory and the freezes as they are now. |
-| `COMMIT week\|ALL TESTED` | The same, but books just the units whose needs are all compatible now, whatever the wave's `basis` says. The other computers are *held*: they stay in the draft, in their week, for a later COMMIT. The reply is `OK booked=n held=m`, or `not_ready` if all would be held. A held computer takes no room, breaks no freeze and counts as a working desk, but the command is still refused if it has been removed or booked, or its week is over. |
-| `WAVES` | Lists them. `at_risk` has the computers with a need that isn't compatible now. After the waves, by name, comes `counter=NAME short_in=WEEK` for each counter that has an at-risk desk and would be short in a week that isn't over. WEEK is the first such week. For this warning alone, an at-risk desk is out from its wave's week onward, even if that week is over. The warning refuses and withdraws nothing. |
-| `WITHDRAW WAVE week`, `WITHDRAW COMPUTER name` | Takes back a wave, or a computer and all that must move with it. |
+In a row of BLOCKERS, `alone` is how many computers that one fix would make ready, and `total` also counts those that have other blockers.
 
-PLAN places pinned units first, even those that rest on an assumed fix. Among them, the tested go first, then those with counter desks, and then the largest. Unpinned units follow: the tested first, then those with counter desks, then those with the fewest weeks of the plan in which they aren't frozen, and then the largest. Ties go by first computer. An unpinned unit gets the first week that has room and isn't frozen for it, and is never moved to make room for another. So PLAN may not use the fewest weeks, and may still miss a plan that fits. Pins can steer it to one.
+### How PLAN fills the weeks
+
+PLAN works around the freezes and what's already committed, and frozen weeks count among the plan's weeks. It takes the units one at a time, and the first of these that tells two apart decides their order:
+
+1. A pinned unit goes first, even if it rests on an assumed fix.
+2. A tested unit goes first.
+3. A unit with counter desks goes first.
+4. Of two unpinned units, the one with fewer unfrozen weeks in the plan goes first. Full weeks count too.
+5. The larger unit goes first.
+6. Any others go by the names of their first computers.
+
+A pinned computer's whole unit gets that week or is left out, since a pin overrides no other rule. An unpinned unit gets the first week that has room and isn't frozen for it, and is never moved to make room for another. So PLAN may not use the fewest weeks, and may miss a plan that fits. Pins can steer it to one.
 
 A ready or pinned unit that PLAN can't place gets a row with the first of these that applies. The rows are in packing order, with `not_ready` last, by first computer.
 
@@ -104,25 +163,88 @@ A ready or pinned unit that PLAN can't place gets a row with the first of these 
 | `frozen` | Is frozen in its pinned week or, if unpinned, in every week of the plan. |
 | `no_room` | Would fit in an empty week. |
 
-src/rejection.stet explains the reasons for a refusal, which changes nothing. There are three more: `denied` (not signed in), `busy` (try later) and `down` (a write that may or may not have been saved). The server closes the connection after those three, a `LOAD` inside a load or an overlong request.
+### The committed waves
 
-An unknown command gets `ERR unknown` and keeps the session. It may have been a mistyped `LOAD`, so from then on that session's inventory edits outside a load get `ERR bad`, until it sends an `END` outside a load. Such an `END` always gets `ERR bad` itself. Neither `RESET` nor a load's own `END` will do. Other commands and whole loads work as usual meanwhile.
+| Command | What it does |
+|-|-|
+| `COMMIT week\|ALL` | Commits one wave of the draft, or all of them or none. |
+| `COMMIT week\|ALL TESTED` | Does the same for just the tested units, and holds the rest. |
+| `WAVES` | Lists the committed waves, and which of their computers are at risk. |
+| `WITHDRAW WAVE week`, `WITHDRAW COMPUTER name` | Takes back a wave, or a computer's whole unit. |
+
+A commit is checked against the inventory as it is now, whatever the wave's `basis` says. A drafted wave keeps the `basis` that PLAN gave it.
+
+With TESTED, the reply is `OK booked=n held=m`, or `ERR not_ready` if all would be held. Held computers stay in the draft, in their week, for a later COMMIT. A held computer takes no room, breaks no freeze and counts as a working desk. But the command is still refused if that computer has been removed or booked, or its week is over.
+
+Bad news never withdraws a committed wave. WAVES marks the computers as `at_risk`, and a planner decides what to do. After the waves, it lists `counter=NAME short_in=WEEK` for each counter that has an at-risk desk and would be short in a week that isn't over. Those rows go by name, and WEEK is the first such week. For this warning alone, an at-risk desk is out from its wave's week onward, even if that week is over. The warning refuses nothing, so PLAN, COMMIT and COUNTER may still rely on that desk.
+
+### Refusals
+
+A refused request changes nothing that's saved, except that `down` leaves that unknown.
+
+| `ERR` | Why it was refused |
+|-|-|
+| `unknown` | There's no such command. |
+| `bad` | The arguments are malformed or out of range, or the line is out of place. |
+| `missing` | Something that the request names doesn't exist. |
+| `in_use` | The computer can't be removed while a group, a counter or a freeze names it, or be a desk at two counters. |
+| `understaffed` | A counter would have too few working desks. |
+| `divided` | A group wouldn't move together. |
+| `not_ready` | A computer has a need that hasn't been found compatible. |
+| `booked` | The computer is in a committed wave, so it can't be committed, pinned or removed. |
+| `full` | The week would have more computers than its plan allows. |
+| `frozen` | A committed wave would have a computer that's frozen in its week. |
+| `past` | The week is over. |
+| `limit` | The request would exceed one of the limits below. |
+| `denied` | The connection didn't begin with `LOGIN` and a good token. |
+| `busy` | The server can't let the planner in now, so try later. |
+| `down` | The write may or may not have been saved. |
+
+The server closes the connection after `denied`, `busy` or `down`, after a line or a load that's too long, and after a `LOAD` inside a load.
+
+### Mistyped lines
+
+An unknown command gets `ERR unknown` and keeps the session. It may have been a mistyped `LOAD`, so from then on that session's edits outside a load get `ERR bad`, until it sends an `END` outside a load. Such an `END` always gets `ERR bad` itself. Neither `RESET` nor a load's own `END` will do. Other commands and whole loads work as usual meanwhile.
 
 An unknown line inside a load refuses that load at its first `END`, and doesn't stop later edits. That holds even for a mistyped inner `LOAD`, so the lines after that `END` run one by one.
 
-These time limits also end a connection. The last may give `busy`, and the others give no reply. A load as a whole has no time limit.
+A real `LOAD` line inside a load gets `ERR bad` at once and closes the connection, so neither that load nor anything after it runs.
+
+## Limits
+
+| What is limited | The most |
+|-|-|
+| Computers | 20,000 |
+| Needs of one computer | 250 |
+| Different needs | 50,000 |
+| Findings | 50,000 |
+| Groups | 20,000 |
+| Groups that one computer is in | 20 |
+| Desks at a counter | 200 |
+| Freezes | 1,000 |
+| Freezes that name one computer | 20 |
+| Assumed fixes in a session | 50,000 |
+| Pins in a session | 20,000 |
+| Weeks in a plan | 520 |
+| A name | 64 bytes |
+| A line | 256 KiB |
+| A load | 10,000 lines and 4 MiB |
+
+An inventory at those limits took 800 MB of memory, and the most freezes took about 130 MB. The slowest one-line commands, PLAN and COMMIT, took 2 to 3 seconds, and about 4 with TESTED. A 4 MiB load that kept replacing groups of 10,000 computers took 20 seconds, and one of freezes took 24. Queries don't wait while a load is applied, but other writes do, and several loads add up.
+
+Each of these time limits ends a connection. The last may give `busy`, and the others give no reply.
 
 | Time | Allowed for |
 |-|-|
 | 1 minute | Beginning the `LOGIN` line, after connecting. |
-| 2 hours | Silence once signed in, between commands or between the lines of a load. They start again with each line. |
-| 30 seconds | The rest of a line, once its first byte has arrived. So use a client that sends whole lines, as `nc` does. |
+| 2 hours | Silence once signed in, between commands or between the lines of a load. |
+| 30 seconds | The rest of a line, once its first byte has arrived. |
 | 1 minute | Reading none of a reply that the server is waiting to send. |
-| 10 seconds | The server's computing without a pause. Queries and loads pause as they go, so they may take longer. |
-| Under 4 seconds | Finishing a command that has arrived, once the server is told to stop. It doesn't wait for the next command, or for the next line of a load. |
+| 10 seconds | The server's computing without a pause. |
+| Under 4 seconds | Finishing a command that has arrived, once the server is told to stop. |
 | Up to 5 seconds | Waiting to be let in while the server is overloaded, and again for sending `LOGIN` while it's full. |
 
-The other limits are 20,000 computers, each with 250 needs and in 20 groups; 50,000 different needs, findings or assumed fixes; 20,000 groups; 200 desks at a counter; 1,000 freezes, and 20 that name any one computer; 20,000 pins in a session; 520 weeks in a plan; 64 bytes in a name; 256 KiB in a line; and 10,000 lines or 4 MiB in a load. An inventory at those limits took 800 MB of memory, and the most freezes took about 130 MB. The slowest one-line commands, PLAN and COMMIT, took 2 to 3 seconds, and about 4 with TESTED. A 4 MiB load that kept replacing groups of 10,000 computers took 20 seconds. Other writes wait while a load is applied, and queries don't.
+The two hours start again with each line, and a load as a whole has no time limit. Use a client that sends whole lines, as `nc` does. Queries and loads pause as they go, so they may take longer than 10 seconds. A server that's stopping doesn't wait for the next command, or for the next line of a load.
 
 ## What's proved, and what's tested
 
