@@ -248,47 +248,94 @@ The two hours start again with each line, and a load as a whole has no time limi
 
 ## What's proved, and what's tested
 
-The proofs take the store library on trust: that it keeps rows and indexes as it says, and saves a change whole or not at all. src/promises.stet defines their terms.
+A proof covers every possible input, and a test covers only those that it tries.
+
+For a planner, the proofs come to this. The server can't book a computer on an assumed fix or an untested need, divide a group, or put a computer in two waves. In a week that isn't over, its committed waves can't leave a counter short or break a freeze. A commit books just the computers that it should, and a refused command saves nothing.
+
+The advice is mostly only tested. That includes READY, BLOCKERS and how well PLAN fills the weeks. A mistake there could give you a poor draft, but couldn't commit a wave that breaks those rules. How the server reads your words and writes its replies is only tested too.
+
+The rest of this page says where each proof stops. The proofs take the store library on trust: that it keeps rows and indexes as it says, and saves a change whole or not at all. src/promises.stet defines their terms.
 
 ### Proved of every change that the server can save
+
 - A computer enters a committed wave only if every need recorded for it has been found compatible, and the week isn't over.
 - A group's computers are all in the same committed wave, or none is in any.
 - No change takes a computer from one wave to another. It can't be in two, since one week is saved for each computer.
-- Every counter keeps its required number of working desks in each week that isn't over. A desk counts as working in every week but its wave's, even if it's `at_risk`, which WAVES only warns of.
+- Every counter keeps its required number of working desks in each week that isn't over. A desk counts as working in every week but its wave's, even if it's at risk, which WAVES only warns of.
 - In a week that isn't over, no committed wave has a computer that's frozen in that week.
 - Every computer in a wave, in a group, at a counter or named by a freeze is in the inventory. So READY, BLOCKERS, PLAN and WAVES never look up one that's missing.
 
 Those rules hold because they're checked on every change that could break them, which is then refused. The proofs (src/state.stet) show that the checks are right and that nothing skips them. The rules on counters and freezes assume that the clock isn't set back into an earlier week.
 
 ### Proved of the commands
+
 None of these covers how a request is parsed, or how its reply is worded. Where a rule says what "the checks" refuse, it's only tested that nothing else refuses the command.
 
-| Proved | Where the proof stops, and tests take over |
-|-|-|
-| The plan that PLAN works out never divides a unit, or puts a pinned one in another week. Each pinned computer that exists and isn't booked is in one of its waves, or in a `left_out` row. | That this plan becomes the draft unchanged, that the row's reason is the right one, that a unit isn't left out when it would fit, and that PIN and UNPIN record what they're given. |
-| A commit without TESTED books every computer of the chosen waves in its wave's week. It books or frees no other, and leaves the inventory alone. | The rest of what PLAN put in the draft. |
-| With TESTED, a computer of the chosen waves is held, and stays unbooked, if any computer of its unit has a need that hasn't been found compatible. All the rest are booked in their waves' weeks. No other computer is booked or freed, and the inventory is left alone. | The counts in the reply. |
-| After either commit, the chosen waves keep just their held computers, in the same weeks. The other waves' computers and the `left_out` rows stay. | That a wave keeps its `basis` and its plan's size, and that an empty one leaves the draft. |
-| A commit with TESTED is refused if a chosen week is over, a computer of a chosen wave is missing or booked, or all would be held. Otherwise the checks treat it as a plain commit of just the computers that aren't held. | Which reason is given, if there are several. |
-| A commit keeps each week that it adds to within the weekly size that the draft records. Without TESTED, the checks refuse waves only if a week is over or full, a computer is missing, booked, frozen or not ready, or a group would be divided or a counter short. | That this size is the one given to PLAN, and that the draft has no week or computer twice, which both rules assume. |
-| A withdrawal frees exactly the named wave, or the named computer and all that must move with it, and leaves the inventory alone. The checks refuse it only if that wave is empty, or that computer is in none. | The count in its reply. |
-| An edit that's accepted is recorded just as it was given, and changes no other computer, finding, group, counter or freeze. No edit changes a committed wave. The checks refuse a finding only if it would be one too many. | That other valid edits are accepted, and the count of each need's computers, which ASSUME, `unused` and a quota use. |
-| Only edits, loads, COMMIT and WITHDRAW save anything, so assuming, pinning, planning and asking leave nothing in the saved data. The compiler checks that sessions share no other data, apart from the limit on sign-in attempts. | That no reply depends on another session's assumptions, pins or draft. Nothing checks what the server's speed or free memory may give away. |
-| A write or a load is one change. It succeeds only if it was carried out and that change was saved, and is refused only if it wasn't, except that `down` can mean either. A refused command leaves its session as it was. | That the change keeps what was carried out, and that what's saved survives a crash. |
-| The saved data isn't touched while a load is being read. A load is saved only if none of its edits was refused, and there are as many edits as lines, not counting blank ones. | That reading a load keeps every line and recognizes `END`, and that each edit is what its line says. |
-| A load that holds a `LOAD` line is never applied, and nothing more runs on a connection whose load wasn't read to its `END`. | That a `LOAD` line is recognized, and gets its refusal at once. |
-| An unknown command leaves the assumptions, the pins and the draft as they were. From then on no edit outside a load runs, and only an `END` outside a load lifts that. | Which lines count as unknown or as `END`, that the connection stays open, and that it carries the session and that restriction from each line to the next. |
-| WAVES finds exactly the booked computers that have a need that isn't compatible. Given today's date, it finds each counter that has such a desk and would be short in a week that isn't over, with the first such week. It finds no other counter. | That it uses today's date, and that what it finds becomes its rows, once each and in order. |
-| No command runs until the library has accepted a token. | That a wrong token is refused. |
+#### Planning
+
+- The plan that PLAN works out never divides a unit, or puts a pinned one in another week. Each pinned computer that exists and isn't booked is in one of its waves, or in a `left_out` row.
+  - It's only tested that this plan becomes the draft unchanged, that the row's reason is the right one, that a unit isn't left out when it would fit, and that PIN and UNPIN record what they're given.
+
+#### Committing and withdrawing
+
+- A commit without TESTED books every computer of the chosen waves in its wave's week. It books or frees no other, and leaves the inventory alone.
+  - The rest of what PLAN put in the draft is only tested.
+- With TESTED, a computer of the chosen waves is held, and stays unbooked, if any computer of its unit has a need that hasn't been found compatible. All the rest are booked in their waves' weeks. No other computer is booked or freed, and the inventory is left alone.
+  - The counts in the reply are only tested.
+- After either commit, the chosen waves keep just their held computers, in the same weeks. The other waves' computers and the `left_out` rows stay.
+  - It's only tested that a wave keeps its `basis` and its plan's size, and that an empty one leaves the draft.
+- A commit with TESTED is refused if a chosen week is over, a computer of a chosen wave is missing or booked, or all would be held. Otherwise the checks treat it as a plain commit of just the computers that aren't held.
+  - Which reason is given, if there are several, is only tested.
+- A commit keeps each week that it adds to within the weekly size that the draft records. Without TESTED, the checks refuse waves only if a week is over or full, a computer is missing, booked, frozen or not ready, or a group would be divided or a counter short.
+  - It's only tested that this size is the one given to PLAN, and that the draft has no week or computer twice, which both rules assume.
+- A withdrawal frees exactly the named wave, or the named computer and all that must move with it, and leaves the inventory alone. The checks refuse it only if that wave is empty, or that computer is in none.
+  - The count in its reply is only tested.
+
+#### Warnings
+
+- WAVES finds exactly the booked computers that have a need that isn't compatible. Given today's date, it finds each counter that has such a desk and would be short in a week that isn't over, with the first such week. It finds no other counter.
+  - It's only tested that it uses today's date, and that what it finds becomes its rows, once each and in order.
+
+#### Edits, loads and saving
+
+- An edit that's accepted is recorded just as it was given, and changes no other computer, finding, group, counter or freeze. No edit changes a committed wave. The checks refuse a finding only if it would be one too many.
+  - It's only tested that other valid edits are accepted. So is the count of each need's computers, which ASSUME, `unused` and a limit use.
+- A write or a load is one change. It succeeds only if it was carried out and that change was saved, and is refused only if it wasn't, except that `down` can mean either. A refused command leaves the assumptions, the pins and the draft as they were.
+  - It's only tested that the change keeps what was carried out, and that what's saved survives a crash.
+- The saved data isn't touched while a load is being read. A load is saved only if none of its edits was refused, and there are as many edits as lines, not counting blank ones.
+  - It's only tested that reading a load keeps every line and recognizes `END`, and that each edit is what its line says.
+- A load that holds a `LOAD` line is never applied, and nothing more runs on a connection whose load wasn't read to its `END`.
+  - It's only tested that a `LOAD` line is recognized, and gets its refusal at once.
+
+#### Sessions
+
+- No command runs until the library has accepted a token.
+  - It's only tested that a wrong token is refused.
+- Only edits, loads, COMMIT and WITHDRAW save anything, so assuming, pinning, planning and asking leave nothing in the saved data. The compiler checks that sessions share no other data, apart from the limit on sign-in attempts.
+  - It's only tested that no reply depends on another session's assumptions, pins or draft. Nothing checks what the server's speed or free memory may give away.
+- An unknown command leaves the assumptions, the pins and the draft as they were. From then on no edit outside a load runs, and only an `END` outside a load lifts that.
+  - It's only tested which lines count as unknown or as `END`, that the connection stays open, and that it carries the session and that restriction from each line to the next.
 
 ### Only tested
-The rest is only tested: parsing and the wording of replies, the `unused` warning, READY, BLOCKERS and the other listings, that drafts avoid frozen weeks, keep the other rules and the packing order, and leave out nothing that would fit, that a desk is at one counter at most, the limits on sizes, that no reply waits for a later command, and the time limits on sending, reading and stopping.
 
-- src/commands.tests has three sessions send random commands of every kind, through restarts and passing weeks, and compares each reply with a plain model of the spec. It has up to twelve computers and six weeks. Shorter stories dwell on unused needs, at-risk desks, overlapping freezes and unknown commands.
+Besides the gaps named above, these are only tested:
+
+- Requests are parsed, and replies are worded, as this page says. That includes the `unused` warning.
+- READY, BLOCKERS and the other listings are right.
+- Drafts avoid frozen weeks, keep the other rules and the packing order, and leave out nothing that would fit.
+- A desk is at one counter at most, and the limits on sizes are kept.
+- No reply waits for a later command, and the time limits on sending, reading and stopping are kept.
+
+The time limits on computing and a full server are the listener library's defaults, and have no tests here.
+
+### The tests
+
+`stet prove` checks the proofs, and `stet test --scripts` runs all of these tests.
+
+- src/stories follows one small office through its migration, with exact replies. Start with office.tests, which sets the scenes.
+- src/commands.tests has three sessions send random commands of every kind, through restarts and passing weeks, and compares each reply with a plain model of the spec. It has up to twelve computers and six weeks. Shorter runs dwell on unused needs, at-risk desks, overlapping freezes and unknown commands.
 - src/privacy.tests plays a random story with and without one session's assumptions, pins, drafts and refused commits. The other sessions have to be sent the same replies.
 - Other tests simulate races, crashes and disk failures, and test/run.stet migrates 20,000 computers on the built server.
 - test/crowd.stet lets in planners until the built server is `busy`, and has them all send the largest requests at once under a memory limit.
 - test/largest_plans.stet times PLAN and both forms of COMMIT on the built server, at the limits on computers, freezes and pins.
 - test/longest_warnings.stet has the built server warn of 10,000 unused needs and 10,000 counters, and refuse a large load that holds another.
-
-The time limits on computing and a full server are the listener library's defaults, and have no tests here.
