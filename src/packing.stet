@@ -110,6 +110,7 @@ fn gather(
   var candidates = List<Candidate>(), unready = List<LeftOut>()
   waiting = units.waiting(state)
   for done, unit in waiting {
+    invariant every it in candidates { it.knows_its_pins(state, pins) }
     invariant every name: Name {
       if pins.has(name) and promises.is_in_a_unit(waiting[..done], name) {
         is_candidate(candidates, name) or promises.is_left_out(unready, name)
@@ -117,6 +118,12 @@ fn gather(
     }
 
     pinned_weeks = unit.computers.filter_map(computer => pins.get(computer))
+
+    // Without this step, the proof needs a long search.
+    prove every name in unit.computers {
+      if pins.get(name) is some(week) { pinned_weeks.has(week) }
+    }
+
     if readiness.basis_of(state, unit, assumed) is some(basis) {
       candidates.push(Candidate(state, unit, basis, pinned_weeks, calendar))
     } else if not pinned_weeks.is_empty() {
