@@ -250,7 +250,7 @@ The two hours start again with each line, and a load as a whole has no time limi
 
 A proof covers every possible input, and a test covers only those that it tries.
 
-For a planner, the proofs come to this. The server can't book a computer on an assumed fix or an untested need, divide a group, or put a computer in two waves. In a week that isn't over, its committed waves can't leave a counter short or break a freeze. A commit books just the computers that it should, and a refused command saves nothing.
+For a planner, the proofs come to this. The server can't book a computer on an assumed fix or an untested need, divide a group, or put a computer in two waves. In a week that isn't over, its committed waves can't leave a counter short or break a freeze, so long as the clock isn't put back. A commit books just the computers that it should, and a refused command saves nothing, though after `ERR down` you can't tell.
 
 The advice is mostly only tested. That includes READY, BLOCKERS and how well PLAN fills the weeks. A mistake there could give you a poor draft, but couldn't commit a wave that breaks those rules. How the server reads your words and writes its replies is only tested too.
 
